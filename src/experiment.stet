@@ -1,0 +1,47 @@
+// An experiment's saved rankings, joined to the correct answers by the lab's old module.
+import ./lab { Lab }
+
+// A hit's `level` orders and ties just as its saved score does, and has none of a float's odd
+// cases.
+pub data Hit { document: Text, level: Int, is_correct: Bool }
+
+// The hits are in the order that they were saved, with any repeats.
+pub data Query { answer_count: Size, hits: List<Hit> }
+pub data Method { name: Text, queries: List<Query> }
+pub data Experiment { methods: List<Method>, unjudged_queries: List<Text> }
+
+// Input that the program refuses, with a message for the user.
+pub data BadInput { message: Text }
+
+pub fn load(rankings: Str, answers: Str) -> Experiment {
+  joined = Lab.join(rankings, answers) catch e { fail BadInput { message: e.message } }
+  first = joined.methods.first() else fail BadInput { message: "rankings: there are no results" }
+  if first.queries.is_empty() { fail BadInput { message: "answers: there are no queries" } }
+
+  methods = joined.methods.map(method => Method {
+    name: method.name,
+    queries: method.queries.map(query => checked_query(method.name, query)),
+  })
+
+  Experiment { methods, unjudged_queries: joined.unjudged_queries }
+}
+
+// The old join lets a score of NaN through, and that has no place in any order.
+fn checked_query(method: Str, query: lab.JoinedQuery) -> Query {
+  hits = query.rows.map(row => {
+    level = level_of(row.score) else fail BadInput {
+      message: "rankings: {method}'s score for {row.document} in {query.id} isn't a number",
+    }
+
+    Hit { document: row.document, level, is_correct: row.is_correct }
+  })
+
+  Query { answer_count: query.answer_count, hits }
+}
+
+// A float's bits, without its sign, rise with its magnitude. Both zeros come out as 0.
+fn level_of(score: F64) -> Int? {
+  if score.is_nan() { return none }
+  magnitude = Int(score.bits() & 0x7fff_ffff_ffff_ffff)
+  if score < 0.0 { -magnitude } else { magnitude }
+}

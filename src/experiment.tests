@@ -1,0 +1,45 @@
+fn refusal(rankings: Str, answers: Str) -> Text {
+  _ = load(rankings, answers) catch e { return e.message }
+  "accepted"
+}
+
+test "the join marks each hit, and keeps repeats and the saved order" {
+  rankings = "q Q0 b 1 0.5 m\r\n\nq\tQ0 a 2 0.9 m\nq Q0 x 3 0.1 m\nq Q0 a 4 0.2 m"
+  query = load(rankings, "q 0 a 2\nq 0 a 1\nq 0 b 0\nq 0 c 1\nq 0 x -1\n").methods[0].queries[0]
+  expect query.answer_count == 2
+  expect query.hits.map(hit => hit.document) == ["b", "a", "x", "a"]
+  expect query.hits.map(hit => hit.is_correct) == [false, true, false, true]
+}
+
+test "every method has every judged query, and no other" {
+  loaded = load("q1 Q0 a 1 1 z\nq2 Q0 a 1 1 y\nq9 Q0 a 1 1 y\n", "q1 0 a 1\nq2 0 a 0\n")
+  expect loaded.methods.map(method => method.name) == ["y", "z"]
+  expect loaded.methods[0].queries.map(query => query.hits.size) == [0, 1]
+  expect loaded.methods[1].queries.map(query => query.hits.size) == [1, 0]
+  expect loaded.methods[0].queries.map(query => query.answer_count) == [1, 0]
+  expect loaded.unjudged_queries == ["q9"]
+}
+
+test "input that can't be understood is refused" {
+  ranked = "q Q0 a 1 1 m\n"
+  judged = "q 0 a 1\n"
+  expect refusal(ranked + "q a 1", judged)
+    == "rankings, line 2: expected QUERY Q0 DOCUMENT RANK SCORE METHOD"
+  expect refusal("q Q0 a 1 high m", judged) == "rankings, line 1: the score isn't a number"
+  expect refusal("q Q0 a 1 nan m", judged) == "rankings: m's score for a in q isn't a number"
+  expect refusal("\n", judged) == "rankings: there are no results"
+  expect refusal(ranked, "q a") == "answers, line 1: expected QUERY 0 DOCUMENT GRADE"
+  expect refusal(ranked, "q 0 a yes") == "answers, line 1: the grade isn't a whole number"
+  expect refusal(ranked, judged + "q 0 a 0")
+    == "answers, line 2: the document is marked both right and wrong"
+  expect refusal(ranked, "") == "answers: there are no queries"
+}
+
+test "levels order and tie as scores do" (a: F64, b: F64) {
+  expect (level_of(a) is none) == a.is_nan()
+  if level_of(a) is some(x) and level_of(b) is some(y) {
+    expect (x < y) == (a < b) and (x == y) == (a == b)
+  }
+}
+
+expect level_of(-0.0) == level_of(0.0)

@@ -1,0 +1,18 @@
+// The lab's old Python module, legacy/labeval.py. lab.py answers the port.
+
+pub data Row { document: Text, score: F64, is_correct: Bool }
+
+// The rows are in the order that they were saved, with any repeats.
+pub data JoinedQuery { id: Text, answer_count: Size, rows: List<Row> }
+
+// A method has every query of the answers file, even if it returned nothing for one.
+pub data JoinedMethod { name: Text, queries: List<JoinedQuery> }
+
+// An unjudged query is one that was ranked, but isn't in the answers file.
+pub data Joined { methods: List<JoinedMethod>, unjudged_queries: List<Text> }
+
+pub data BadLine { message: Text }
+
+pub port Lab {
+  join(rankings: Str, answers: Str) readonly -> Joined fails BadLine
+}
