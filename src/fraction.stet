@@ -1,0 +1,46 @@
+// Exact fractions that are never negative. Scores are worked out in these, so that no rounding
+// error can decide a digit or a winner.
+import big { Nat }
+
+// A fraction needn't be in lowest terms, so use `compare` to ask whether two have the same value.
+pub data Fraction { top: Nat, bottom: Nat } where not bottom.is_zero()
+
+pub fn nat(n: Int) -> Nat {
+  require n >= 0
+  claim result.value() == n
+
+  Nat.from_u64(u64(n))
+}
+
+pub fn Fraction.new(top: Int, bottom: Int) -> Fraction {
+  require top >= 0, bottom > 0
+
+  Fraction { top: nat(top), bottom: nat(bottom) }
+}
+
+pub fn Fraction.zero() -> Fraction { Fraction(0, 1) }
+
+// The sum is over the least common denominator, which keeps a long sum's numbers small.
+pub fn Fraction.plus(self, other: Fraction) -> Fraction {
+  common = @bottom.gcd(other.bottom)
+  scale = exact_quotient(other.bottom, common)
+  other_scale = exact_quotient(@bottom, common)
+  Fraction { top: @top.mul(scale).add(other.top.mul(other_scale)), bottom: @bottom.mul(scale) }
+}
+
+pub fn Fraction.times(self, other: Fraction) -> Fraction {
+  Fraction { top: @top.mul(other.top), bottom: @bottom.mul(other.bottom) }
+}
+
+// Returns -1, 0 or 1 if this is less than, equal to or greater than the other.
+pub fn Fraction.compare(self, other: Fraction) -> Int {
+  @top.mul(other.bottom).compare(other.top.mul(@bottom))
+}
+
+pub fn exact_quotient(multiple: Nat, divisor: Nat) -> Nat {
+  claim result.value() * divisor.value() == multiple.value()
+
+  division = multiple.div_rem(divisor) else panic("the divisor isn't zero")
+  if not division.remainder.is_zero() { panic("the divisor leaves no remainder") }
+  division.quotient
+}

@@ -1,0 +1,16 @@
+type Bottom = u8 where it > 0
+
+test "fractions add, multiply and compare as at school" (a: u8, b: Bottom, c: u8, d: Bottom) {
+  x = Fraction(a, b)
+  y = Fraction(c, d)
+  expect x.plus(y).compare(Fraction(Int(a) * d + Int(c) * b, Int(b) * d)) == 0
+  expect x.times(y).compare(Fraction(Int(a) * c, Int(b) * d)) == 0
+  expect x.compare(y) == (Int(a) * d - Int(c) * b).sign()
+}
+
+test "a sum stays exact when its denominator outgrows an Int" {
+  var sum = Fraction.zero()
+  for n in 1..200 { sum = sum.plus(Fraction(1, n * (n + 1))) }
+  expect sum.compare(Fraction(199, 200)) == 0
+  expect 64 < sum.bottom.bit_length() < 320
+}
