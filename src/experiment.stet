@@ -1,9 +1,13 @@
 // An experiment's saved rankings, joined to the correct answers by the lab's old module.
 import ./lab { Lab }
 
-// A hit's `level` orders and ties just as its saved score does, and has none of a float's odd
-// cases.
-pub data Hit { document: Text, level: Int, is_correct: Bool }
+// A level orders and ties just as the saved score does, and has none of a float's odd cases.
+pub type Level = Int where it > Int.min_value()
+
+// Hits are ordered by level, and then by document.
+pub data Hit { level: Level, document: Text, is_correct: Bool }
+
+pub Hit is Ordered
 
 // The hits are in the order that they were saved, with any repeats.
 pub data Query { answer_count: Size, hits: List<Hit> }
@@ -33,14 +37,14 @@ fn checked_query(method: Str, query: lab.JoinedQuery) -> Query {
       message: "rankings: {method}'s score for {row.document} in {query.id} isn't a number",
     }
 
-    Hit { document: row.document, level, is_correct: row.is_correct }
+    Hit { level, document: row.document, is_correct: row.is_correct }
   })
 
   Query { answer_count: query.answer_count, hits }
 }
 
 // A float's bits, without its sign, rise with its magnitude. Both zeros come out as 0.
-fn level_of(score: F64) -> Int? {
+fn level_of(score: F64) -> Level? {
   if score.is_nan() { return none }
   magnitude = Int(score.bits() & 0x7fff_ffff_ffff_ffff)
   if score < 0.0 { -magnitude } else { magnitude }

@@ -1,0 +1,37 @@
+// The four choices that an evaluator makes, usually without saying so.
+
+// How results with equal scores are ordered.
+pub type Ties =
+  | average      // the mean over every order
+  | file_order   // as they were saved
+  | document_id  // the greater id first
+  | best_case    // correct results first
+  | worst_case   // correct results last
+
+// Which empty queries are left out. One that stays scores 0.
+pub table Empty   | skips_no_results: Bool | skips_no_answers: Bool {
+  zero            | false                  | false
+  skip_no_results | true                   | false
+  skip_no_answers | false                  | true
+  skip_both       | true                   | true
+}
+
+// Which copies stay when a document is ranked more than once for a query.
+pub type Duplicates =
+  | keep_best  // the one that ranks highest
+  | keep_last  // the one that was saved last
+  | keep_all   // each of them, and each gets credit
+
+// How the queries' scores become one.
+pub type Averaging =
+  | per_query  // the mean of the queries' scores
+  | pooled     // all the credit earned, over all that was possible
+
+pub data Conventions { ties: Ties, empty: Empty, duplicates: Duplicates, averaging: Averaging }
+
+pub const corrected = Conventions {
+  ties: :average,
+  empty: :zero,
+  duplicates: :keep_best,
+  averaging: :per_query,
+}

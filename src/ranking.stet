@@ -1,0 +1,61 @@
+// Puts a query's hits in order, under the conventions for ties and duplicates.
+import ./conventions { Duplicates, Ties }
+import ./experiment { Hit, Query }
+
+// Neighboring results whose order is left open. Where ties are broken, each has one result.
+// `above` counts the results that rank higher, and `correct` those inside that are right.
+pub data Group { above: Size, size: Size, correct: Size } where 1 <= correct <= size
+
+// All that a metric needs to know of a query. It only has the groups with a correct result.
+pub data Ranking { answer_count: Size, has_results: Bool, groups: List<Group> }
+
+pub fn arrange(query: Query, ties: Ties, duplicates: Duplicates) -> Ranking {
+  ordered = match duplicates {
+    :keep_best => first_copies(best_first(query.hits, ties))
+    :keep_last => best_first(first_copies(query.hits.reversed()).reversed(), ties)
+    :keep_all => best_first(query.hits, ties)
+  }
+
+  Ranking {
+    answer_count: query.answer_count,
+    has_results: not ordered.is_empty(),
+    groups: groups_of(ordered, ties),
+  }
+}
+
+fn best_first(hits: [Hit], ties: Ties) -> List<Hit> {
+  match ties {
+    // Any order would do for `average`. One that ignores the saved order makes it plain that
+    // nothing after this can depend on it.
+    :average | :document_id => hits.sorted().reversed()
+    :file_order => hits.sorted_by(hit => -hit.level)
+    :best_case => hits.sorted_by(hit => (-hit.level, not hit.is_correct))
+    :worst_case => hits.sorted_by(hit => (-hit.level, hit.is_correct))
+  }
+}
+
+fn first_copies(hits: [Hit]) -> List<Hit> {
+  var seen = Set<Str>(), kept = List<Hit>()
+  for hit in hits {
+    if seen.add(hit.document) { kept.push(hit) }
+  }
+
+  kept
+}
+
+fn groups_of(ordered: [Hit], ties: Ties) -> List<Group> {
+  runs = if ties == :average {
+    ordered.chunks_by(hit => hit.level)
+  } else {
+    ordered.chunks(1).list()
+  }
+
+  var groups = List<Group>(), above = 0
+  for run in runs {
+    correct = run.count(hit => hit.is_correct)
+    if correct > 0 { groups.push(Group { above, size: run.size, correct }) }
+    above += run.size
+  }
+
+  groups
+}
