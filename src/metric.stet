@@ -1,0 +1,93 @@
+// The metrics for one query. Each gives its mean over every order of the ranking's groups, by a
+// formula, so a large tie needs no list of its orders.
+import ./fraction { Fraction, exact_quotient, nat }
+import ./ranking { Group, Ranking }
+
+pub type Cutoff = Int where it >= 1
+pub type Metric = precision(Cutoff) | recall(Cutoff) | reciprocal_rank | average_precision
+
+// Reads a name such as P@5, R@10, MRR or MAP, in either case.
+pub fn Metric.read(name: Str) -> Metric? {
+  upper = name.upper_ascii()
+  match upper.cut('@') {
+    ("P", some(digits)) => :precision(try Cutoff.of(try digits.parse_digits(10)))
+    ("R", some(digits)) => :recall(try Cutoff.of(try digits.parse_digits(10)))
+    ("MRR", none) => :reciprocal_rank
+    ("MAP", none) => :average_precision
+    else => none
+  }
+}
+
+pub fn Metric.label(self) -> Text {
+  match self {
+    :precision(cutoff) => "P@{cutoff}"
+    :recall(cutoff) => "R@{cutoff}"
+    :reciprocal_rank => "MRR"
+    :average_precision => "MAP"
+  }
+}
+
+// A query's score is `earned` over `possible`. They're kept apart since pooling adds each up.
+pub data Credit { earned: Fraction, possible: Int, has_results: Bool, has_answers: Bool }
+
+pub fn Metric.credit(self, ranking: Ranking) -> Credit {
+  (earned, possible) = match self {
+    :precision(cutoff) => (correct_within(ranking.groups, cutoff), Int(cutoff))
+    :recall(cutoff) => (correct_within(ranking.groups, cutoff), Int(ranking.answer_count))
+    :reciprocal_rank => (reciprocal_rank(ranking.groups), 1)
+    :average_precision => (precision_sum(ranking.groups), Int(ranking.answer_count))
+  }
+
+  Credit {
+    earned,
+    possible,
+    has_results: ranking.has_results,
+    has_answers: ranking.answer_count > 0,
+  }
+}
+
+// Each place in a group is as likely as any other to hold a correct result.
+fn correct_within(groups: [Group], cutoff: Cutoff) -> Fraction {
+  var sum = Fraction.zero()
+  for group in groups {
+    if group.above >= cutoff { break }
+    places = min(group.size, cutoff - group.above)
+    sum = sum.plus(Fraction(group.correct * places, group.size))
+  }
+
+  sum
+}
+
+// If the first correct result has `behind` places after it in its group, the others can fill those
+// in (`behind` choose `others`) ways. The ranks are weighted by that.
+fn reciprocal_rank(groups: [Group]) -> Fraction {
+  group = groups.first() else return Fraction.zero()
+  others = group.correct - 1
+  var sum = Fraction.zero(), ways = nat(1), all_ways = nat(0)
+  for behind in others..group.size {
+    sum = sum.plus(Fraction { top: ways, bottom: nat(group.above + group.size - behind) })
+    all_ways = all_ways.add(ways)
+    ways = exact_quotient(ways.mul(nat(behind + 1)), nat(behind + 1 - others))
+  }
+
+  sum.times(Fraction { top: nat(1), bottom: all_ways })
+}
+
+// Adds up the precision at each correct result. Given that one place in a group holds a correct
+// result, each place ahead of it there holds one of the others with the same chance.
+fn precision_sum(groups: [Group]) -> Fraction {
+  var sum = Fraction.zero(), found = 0
+  for group in groups {
+    other_places = max(group.size - 1, 1)  // A lone result has none, and nothing is ahead of it.
+    var precisions = Fraction.zero()
+    for ahead in 0..group.size {
+      correct_so_far = (found + 1) * other_places + ahead * (group.correct - 1)
+      precisions = precisions.plus(Fraction(correct_so_far, group.above + ahead + 1))
+    }
+
+    sum = sum.plus(precisions.times(Fraction(group.correct, group.size * other_places)))
+    found += group.correct
+  }
+
+  sum
+}
