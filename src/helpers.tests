@@ -12,3 +12,22 @@ pub fn query_of(answer_count: Size, hits: Str) -> Query {
     }),
   }
 }
+
+// Generated queries have few documents and scores, so that ties and repeats are common.
+pub type Letter = a | b | c | d | e
+pub type Height = Int where 1 <= it <= 3
+pub type Lines = List<(Letter, Height)> where it.size <= 5
+pub type Answers = List<Letter> where it.size <= 5
+pub data Sketch { lines: Lines, answers: Answers }
+pub type Sketches = List<Sketch> where 1 <= it.size <= 4
+
+pub fn Sketch.query(self) -> Query {
+  Query {
+    answer_count: Letter.all.count(letter => @answers.has(letter)),
+    hits: @lines.map(((letter, level)) => Hit {
+      level,
+      document: letter.name,
+      is_correct: @answers.has(letter),
+    }),
+  }
+}

@@ -1,0 +1,88 @@
+import random
+import ./experiment { Hit }
+import ./helpers { Sketches, query_of }
+import ./model { model_score }
+
+const metrics: List<Metric> = [
+  :precision(1),
+  :precision(3),
+  :recall(2),
+  :recall(6),
+  :reciprocal_rank,
+  :average_precision,
+]
+
+fn is_score(found: Fraction?, top: Int, bottom: Int) -> Bool {
+  if found is some(value) {
+    bottom > 0 and value.compare(Fraction(top, bottom)) == 0
+  } else {
+    bottom == 0
+  }
+}
+
+fn corrected_score(queries: [Query], metric: Metric) -> Fraction {
+  score(queries, metric, corrected) else panic("there's a query")
+}
+
+test "each convention for empty queries leaves out its own" {
+  queries = [query_of(1, "A1"), query_of(1, ""), query_of(0, "a1"), query_of(0, "b1")]
+  (empty, counted) =
+    each((Empty.zero, 4), (:skip_no_results, 3), (:skip_no_answers, 2), (:skip_both, 1))
+  expect is_score(score(queries, :recall(5), Conventions { ..corrected, empty }), 1, counted)
+}
+
+test "pooling gives more weight to a query with more answers" {
+  queries = [query_of(1, "A1"), query_of(4, "A1")]
+  expect is_score(score(queries, :recall(5), corrected), 5, 8)
+  expect is_score(score(queries, :recall(5), Conventions { ..corrected, averaging: :pooled }), 2, 5)
+}
+
+test "there's no score when every query is left out" {
+  expect score([query_of(1, "")], :recall(5), Conventions { ..corrected, empty: :skip_both })
+    is none
+}
+
+test "the largest cutoff doesn't overflow" {
+  queries = [query_of(1, "A1"), query_of(1, "A1")]
+  conventions = Conventions { ..corrected, averaging: each(Averaging.all) }
+  expect is_score(score(queries, :precision(Int.max_value()), conventions), 1, Int.max_value())
+}
+
+test "every score agrees with the plain model" (sketches: Sketches, conventions: Conventions) {
+  queries = sketches.map(sketch => sketch.query())
+  for metric in metrics {
+    (top, bottom) = model_score(queries, metric, conventions)
+    expect is_score(score(queries, metric, conventions), top, bottom)
+  }
+}
+
+// Renaming would catch a tie that's broken by the documents' ids.
+test "shuffling and renaming results changes no corrected score" (sketches: Sketches, seed: u64) {
+  var rng = random.new(seed), names: List<Text> = ["v", "w", "x", "y", "z"]
+  rng.shuffle(edit names)
+  queries = sketches.map(sketch => sketch.query())
+  var changed = copy queries
+  for edit query in changed {
+    rng.shuffle(edit query.hits)
+    for edit hit in query.hits { hit.document = names[hit.document[0] - 'a'] }
+  }
+
+  for metric in metrics {
+    expect corrected_score(changed, metric).compare(corrected_score(queries, metric)) == 0
+  }
+}
+
+test "repeating a result or giving up on a query never raises a corrected score" (
+  sketches: Sketches,
+) {
+  queries = sketches.map(sketch => sketch.query())
+  var repeated = copy queries, given_up = copy queries
+  repeated[0].hits = queries[0].hits + queries[0].hits
+  given_up[0].hits = []
+  for metric in metrics {
+    honest = corrected_score(queries, metric)
+    expect honest.compare(Fraction(1, 1)) <= 0
+    expect corrected_score(repeated, metric).compare(honest) == 0
+    expect corrected_score(given_up, metric).compare(honest) <= 0
+  }
+}
