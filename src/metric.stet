@@ -65,7 +65,7 @@ fn reciprocal_rank(groups: [Group]) -> Fraction {
   others = group.correct - 1
   var sum = Fraction.zero(), ways = nat(1), all_ways = nat(0)
   for behind in others..group.size {
-    sum = sum.plus(Fraction { top: ways, bottom: nat(group.above + group.size - behind) })
+    sum = sum.plus(Fraction { top: copy ways, bottom: nat(group.above + group.size - behind) })
     all_ways = all_ways.add(ways)
     ways = exact_quotient(ways.mul(nat(behind + 1)), nat(behind + 1 - others))
   }

@@ -1,0 +1,60 @@
+import server/scenarios { CommandResult, run_command, write_file }
+
+const rankings: [u8] = embed "../example/rankings.txt"
+const answers: [u8] = embed "../example/answers.txt"
+
+fn with_example(scene: fn()) {
+  scenarios.run(
+    main,
+    autostart: false,
+    files: [("rankings", rankings), ("answers", answers)],
+    scene,
+  )
+}
+
+fn refused(message: Str) -> CommandResult {
+  CommandResult { exit_code: 2, stderr: "rescore: {message}\n" }
+}
+
+test "score uses the corrected conventions unless it's told otherwise" with scenarios {
+  with_example(() => {
+    expect run_command("score rankings answers") == CommandResult {
+      stdout: """
+        method  P@5    R@5    MRR    MAP
+        bm25    0.475  0.640  0.750  0.531
+        fusion  0.425  0.563  0.692  0.467
+        votes   0.433  0.539  0.782  0.447
+
+        """,
+    }
+
+    switches = "--ties best-case --empty skip-no-results --duplicates keep-all --averaging pooled"
+    expect run_command("score rankings answers -m map -m P@5 --places 2 {switches}").stdout == """
+      method  MAP   P@5
+      bm25    0.51  0.48
+      fusion  0.57  0.51
+      votes   0.55  0.48
+
+      """
+  })
+}
+
+test "a query that wasn't judged is left out, with a warning" with scenarios {
+  with_example(() => {
+    write_file("few", "\u{feff}q1 Q0 d02 1 1 m\nq99 Q0 d02 1 1 m\n")
+    expect run_command("score few answers -m MRR") == CommandResult {
+      stdout: "method  MRR\nm       0.125\n",
+      stderr: "rescore: left out 1 query that the answers don't mention, starting with q99\n",
+    }
+  })
+}
+
+test "score refuses bad input" with scenarios {
+  with_example(() => {
+    expect run_command("score x answers") == refused(`"x": no such file or folder`)
+    expect run_command("score rankings answers -m F1") == refused("F1 isn't P@k, R@k, MRR or MAP")
+    expect run_command("score answers rankings")
+      == refused("answers, line 1: expected QUERY 0 DOCUMENT GRADE")
+    expect run_command("score rankings answers --ties random").exit_code == 2
+  })
+}

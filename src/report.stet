@@ -1,0 +1,27 @@
+// The text that the commands print.
+import unicode
+import ./conventions { Conventions }
+import ./experiment { Experiment }
+import ./fraction { Fraction }
+import ./metric { Metric }
+import ./printed { Style }
+import ./scoring
+
+pub fn score_table(
+  experiment: Experiment,
+  metrics: [Metric],
+  conventions: Conventions,
+  style: Style,
+) -> Text {
+  var rows: List<List<Text>> = [["method"] + metrics.map(metric => metric.label())]
+  for method in experiment.methods {
+    scores = metrics.map(metric => shown(scoring.score(method.queries, metric, conventions), style))
+    rows.push([method.name] + scores)
+  }
+
+  unicode.format_table(rows, [])
+}
+
+fn shown(score: Fraction?, style: Style) -> Text {
+  if score is some(value) { style.round(value).text() } else { "-" }
+}
