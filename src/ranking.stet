@@ -23,6 +23,16 @@ pub fn arrange(query: Query, ties: Ties, duplicates: Duplicates) -> Ranking {
   }
 }
 
+pub fn arrange_all(queries: [Query], ties: Ties, duplicates: Duplicates) -> List<Ranking> {
+  claim result.size == queries.size
+  claim every i in 0..queries.size {
+    arrange(queries[i], ties, duplicates) returns _
+      and arrange(queries[i], ties, duplicates) == result[i]
+  }
+
+  queries.map(query => arrange(query, ties, duplicates))
+}
+
 fn best_first(hits: [Hit], ties: Ties) -> List<Hit> {
   match ties {
     // Any order would do for `average`. One that ignores the saved order makes it plain that
@@ -58,4 +68,37 @@ fn groups_of(ordered: [Hit], ties: Ties) -> List<Group> {
   }
 
   groups
+}
+
+proof fn averaged_ties_ignore_order(a: Query, b: Query) {
+  require a.answer_count == b.answer_count, is_permutation(a.hits, b.hits)
+
+  claim if arrange(a, :average, :keep_best) returns x
+      and arrange(b, :average, :keep_best) returns y {
+    x == y
+  }
+
+  prove a.hits.sorted() == b.hits.sorted()
+}
+
+// The same queries, but with each one's hits saved in any order. Reordering ties is one such
+// change.
+pub spec fn is_reordered(a: [Query], b: [Query]) -> Bool {
+  a.size == b.size and every i in 0..a.size {
+    a[i].answer_count == b[i].answer_count and is_permutation(a[i].hits, b[i].hits)
+  }
+}
+
+pub proof fn reordered_queries_rank_alike(a: [Query], b: [Query]) {
+  require is_reordered(a, b)
+
+  claim if arrange_all(a, :average, :keep_best) returns x
+      and arrange_all(b, :average, :keep_best) returns y {
+    x == y
+  }
+
+  if arrange_all(a, :average, :keep_best) returns x
+      and arrange_all(b, :average, :keep_best) returns y {
+    prove every i in 0..a.size { x[i] == y[i] } by { averaged_ties_ignore_order(a[i], b[i]) }
+  }
 }

@@ -3,12 +3,12 @@ import ./conventions { Averaging, Conventions, Empty, corrected }
 import ./experiment { Query }
 import ./fraction { Fraction, nat }
 import ./metric { Credit, Metric }
-import ./ranking { arrange }
+import ./ranking { arrange_all, is_reordered }
 
 // Returns none if the conventions leave nothing to divide by.
 pub fn score(queries: [Query], metric: Metric, conventions: Conventions) -> Fraction? {
-  rankings = queries.map(query => arrange(query, conventions.ties, conventions.duplicates))
-  credits = rankings.map(ranking => metric.credit(ranking))
+  rankings = arrange_all(queries, conventions.ties, conventions.duplicates)
+  credits = rankings.map(ranked => metric.credit(ranked))
   average(credits, conventions.empty, conventions.averaging)
 }
 
@@ -39,4 +39,14 @@ pub fn average(credits: [Credit], empty: Empty, averaging: Averaging) -> Fractio
 fn is_skipped(credit: Credit, empty: Empty) -> Bool {
   (empty.skips_no_results and not credit.has_results)
     or (empty.skips_no_answers and not credit.has_answers)
+}
+
+pub proof fn corrected_scores_ignore_order(a: [Query], b: [Query], metric: Metric) {
+  require is_reordered(a, b)
+
+  claim if score(a, metric, corrected) returns x and score(b, metric, corrected) returns y {
+    x == y
+  }
+
+  ranking.reordered_queries_rank_alike(a, b)
 }
