@@ -21,3 +21,7 @@ def join(rankings: str, answers: str) -> Joined:
     ]
     unjudged = {query for run in runs.values() for query in run if query not in judged}
     return Joined(methods, sorted(unjudged))
+
+
+def old_table(rankings: str, answers: str) -> str:
+    return labeval.table(rankings, answers)

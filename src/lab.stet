@@ -15,4 +15,7 @@ pub data BadLine { message: Text }
 
 pub port Lab {
   join(rankings: Str, answers: Str) readonly -> Joined fails BadLine
+
+  // The table that the old evaluator prints, shortcuts and all. Only tests ask for it.
+  old_table(rankings: Str, answers: Str) readonly -> Text
 }
