@@ -3,13 +3,16 @@ import ./conventions { Averaging, Conventions, Empty, corrected }
 import ./experiment { Query }
 import ./fraction { Fraction, nat }
 import ./metric { Credit, Metric }
-import ./ranking { arrange_all, is_reordered }
+import ./ranking { Ranking, arrange_all, is_reordered }
 
 // Returns none if the conventions leave nothing to divide by.
 pub fn score(queries: [Query], metric: Metric, conventions: Conventions) -> Fraction? {
   rankings = arrange_all(queries, conventions.ties, conventions.duplicates)
-  credits = rankings.map(ranked => metric.credit(ranked))
-  average(credits, conventions.empty, conventions.averaging)
+  average(credits_of(rankings, metric), conventions.empty, conventions.averaging)
+}
+
+pub fn credits_of(rankings: [Ranking], metric: Metric) -> List<Credit> {
+  rankings.map(ranked => metric.credit(ranked))
 }
 
 pub fn average(credits: [Credit], empty: Empty, averaging: Averaging) -> Fraction? {

@@ -2,40 +2,106 @@
 import ./conventions { Averaging, Conventions, Duplicates, Empty, Ties }
 import ./experiment { Method }
 import ./fraction { Fraction }
+import ./printed { gap }
 import ./published { Cell }
 import ./ranking { arrange_all }
-import ./scoring { average }
+import ./scoring { average, credits_of, score }
 
 // What one combination gives for each of the table's cells, in their order.
 pub data Trial { conventions: Conventions, scores: List<Fraction?> }
 
-// Sorting and measuring take the time, so the combinations that agree on those share that work.
-pub fn try_all(methods: [Method], cells: [Cell]) -> List<Trial> {
-  var trials = List<Trial>()
-  for ties in Ties.all {
-    for duplicates in Duplicates.all {
-      rankings = methods.map(method => arrange_all(method.queries, ties, duplicates))
-      credits = cells.map(cell => rankings[cell.method].map(ranked => cell.metric.credit(ranked)))
-      for empty in Empty.all {
-        for averaging in Averaging.all {
-          trials.push(Trial {
-            conventions: Conventions { ties, empty, duplicates, averaging },
-            scores: credits.map(of_cell => average(of_cell, empty, averaging)),
-          })
-        }
+// Each of the trial's scores is the one that `score` gives for its cell.
+pub spec fn has_true_scores(trial: Trial, methods: [Method], cells: [Cell]) -> Bool {
+  trial.scores.size == cells.size and every at, cell in cells {
+    cell.method < methods.size
+      and if score(methods[cell.method].queries, cell.metric, trial.conventions) returns found {
+        trial.scores[at] == found
       }
+  }
+}
+
+pub spec fn has_tried(trials: [Trial], conventions: Conventions) -> Bool {
+  any trial in trials { trial.conventions == conventions }
+}
+
+pub fn try_all(methods: [Method], cells: [Cell]) -> List<Trial> {
+  require cells.all(cell => cell.method < methods.size)
+  claim every conventions: Conventions { has_tried(result, conventions) }
+  claim every trial in result { has_true_scores(trial, methods, cells) }
+
+  var trials = List<Trial>()
+  for i, ties in Ties.all {
+    invariant every trial in trials { has_true_scores(trial, methods, cells) }
+    invariant every c: Conventions {
+      if Int(c.ties) < i { has_tried(trials, c) }
+    }
+
+    for j, duplicates in Duplicates.all {
+      invariant every trial in trials { has_true_scores(trial, methods, cells) }
+      invariant every c: Conventions {
+        if Int(c.ties) < i or (c.ties == ties and Int(c.duplicates) < j) { has_tried(trials, c) }
+      }
+
+      trials.append(try_ordering(methods, cells, ties, duplicates))
     }
   }
 
   trials
 }
 
-pub fn is_reproduced(cell: Cell, score: Fraction?) -> Bool {
-  score is some(value) and cell.printed.fit(value) != :misses
+// Sorting and measuring take the time, so the combinations that agree on those share that work.
+fn try_ordering(
+  methods: [Method],
+  cells: [Cell],
+  ties: Ties,
+  duplicates: Duplicates,
+) -> List<Trial> {
+  require cells.all(cell => cell.method < methods.size)
+  claim every c: Conventions {
+    if c.ties == ties and c.duplicates == duplicates { has_tried(result, c) }
+  }
+
+  claim every trial in result { has_true_scores(trial, methods, cells) }
+
+  rankings = methods.map(method => arrange_all(method.queries, ties, duplicates))
+  credits = cells.map(cell => credits_of(rankings[cell.method], cell.metric))
+  var trials = List<Trial>()
+  for i, empty in Empty.all {
+    invariant every trial in trials { has_true_scores(trial, methods, cells) }
+    invariant every c: Conventions {
+      if c.ties == ties and c.duplicates == duplicates and Int(c.empty) < i { has_tried(trials, c) }
+    }
+
+    for j, averaging in Averaging.all {
+      invariant every trial in trials { has_true_scores(trial, methods, cells) }
+      invariant every c: Conventions {
+        if c.ties == ties
+            and c.duplicates == duplicates
+            and (Int(c.empty) < i or (c.empty == empty and Int(c.averaging) < j)) {
+          has_tried(trials, c)
+        }
+      }
+
+      trials.push(Trial {
+        conventions: Conventions { ties, empty, duplicates, averaging },
+        scores: credits.map(of_cell => average(of_cell, empty, averaging)),
+      })
+    }
+  }
+
+  trials
+}
+
+pub fn is_reproduced(cell: Cell, found: Fraction?) -> Bool {
+  claim result == (found is some(value) and 2 * gap(cell.printed, value) <= value.bottom.value())
+
+  found is some(value) and cell.printed.fit(value) != :misses
 }
 
 // Returns the positions of the cells that this trial doesn't reproduce.
 pub fn Trial.misses(self, cells: [Cell]) -> List<Int> {
+  claim result.is_empty() == every at, cell in cells { is_reproduced(cell, @scores[at]) }
+
   var missed = List<Int>()
   for at, cell in cells {
     if not is_reproduced(cell, @scores[at]) { missed.push(at) }
@@ -45,5 +111,11 @@ pub fn Trial.misses(self, cells: [Cell]) -> List<Int> {
 }
 
 pub fn matching(trials: [Trial], cells: [Cell]) -> List<Trial> {
+  require trials.all(trial => trial.scores.size == cells.size)
+  claim every trial in result { trials.has(trial) }
+  claim every trial in trials {
+    result.has(trial) == every at, cell in cells { is_reproduced(cell, trial.scores[at]) }
+  }
+
   trials.filter(trial => trial.misses(cells).is_empty())
 }
