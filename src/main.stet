@@ -1,16 +1,22 @@
+// rescore explain RANKINGS ANSWERS TABLE
 // rescore score RANKINGS ANSWERS
 import cli
 import io
 import system
 import ./conventions { Averaging, Conventions, Duplicates, Empty, Ties, corrected }
 import ./experiment { BadInput, Experiment }
+import ./explanation { Explanation }
 import ./metric { Metric }
 import ./printed { Places, Style }
+import ./published
 import ./report
 
 // Finds out why a published score differs from the one that its saved rankings get.
 type Command =
-  | score(rankings: cli.File, answers: cli.File, Scoring)  // score under one set of conventions
+  // find the conventions that reproduce a published table
+  | explain(rankings: cli.File, answers: cli.File, table: cli.File)
+  // score the rankings under one set of conventions
+  | score(rankings: cli.File, answers: cli.File, Scoring)
 
 data Scoring {
   // P@k, R@k, MRR or MAP, once for each column (P@5, R@5, MRR and MAP if none)
@@ -55,6 +61,15 @@ fn load_experiment(rankings: Path, answers: Path) -> Experiment {
   loaded
 }
 
+fn run_explain(rankings: Path, answers: Path, table: Path) -> u8 {
+  table_text = read_input(table)
+  loaded = load_experiment(rankings, answers)
+  cells = published.read_table(table_text, loaded.methods.map(method => method.name))
+  explanation = Explanation(loaded.methods, cells)
+  io.write_stdout(explanation.text())
+  if explanation.is_reproduced() { 0 } else { 1 }
+}
+
 fn run_score(rankings: Path, answers: Path, options: Scoring) -> u8 {
   named = options.metrics.map(name => Metric.read(name)
     else fail BadInput { message: "{name} isn't P@k, R@k, MRR or MAP" })
@@ -78,6 +93,7 @@ fn run_score(rankings: Path, answers: Path, options: Scoring) -> u8 {
 fn main() -> u8 {
   command = cli.read<Command>("rescore") catch e { return cli.report(e) }
   match command {
+    :explain(rankings, answers, table) => run_explain(rankings.path(), answers.path(), table.path())
     :score(rankings, answers, options) => run_score(rankings.path(), answers.path(), options)
   } catch e {
     match e {

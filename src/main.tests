@@ -2,12 +2,13 @@ import server/scenarios { CommandResult, run_command, write_file }
 
 const rankings: [u8] = embed "../example/rankings.txt"
 const answers: [u8] = embed "../example/answers.txt"
+const table: [u8] = embed "../example/published.txt"
 
 fn with_example(scene: fn()) {
   scenarios.run(
     main,
     autostart: false,
-    files: [("rankings", rankings), ("answers", answers)],
+    files: [("rankings", rankings), ("answers", answers), ("table", table)],
     scene,
   )
 }
@@ -56,5 +57,48 @@ test "score refuses bad input" with scenarios {
     expect run_command("score answers rankings")
       == refused("answers, line 1: expected QUERY 0 DOCUMENT GRADE")
     expect run_command("score rankings answers --ties random").exit_code == 2
+  })
+}
+
+test "explain traces the example to the old shortcuts" with scenarios {
+  with_example(() => {
+    expect run_command("explain rankings answers table") == CommandResult {
+      stdout: """
+        Reproduced. Every printed digit is matched by 2 of 120 combinations:
+
+        ties       empty            duplicates  averaging
+        best-case  skip-no-results  keep-all    pooled
+        best-case  skip-both        keep-all    pooled
+
+        """,
+    }
+  })
+}
+
+test "one wrong digit is enough to fail" with scenarios {
+  with_example(() => {
+    write_file("typo", table.replace("0.552", "0.553"))
+    result = run_command("explain rankings answers typo")
+    expect result.exit_code == 1 and result.stdout.contains("votes MAP is 0.552, not 0.553\n")
+  })
+}
+
+test "explain reads what score prints" with scenarios {
+  with_example(() => {
+    write_file("scored", run_command("score rankings answers --ties document-id").stdout)
+    result = run_command("explain rankings answers scored")
+    expect result.exit_code == 0
+    expect result.stdout.lines().any(
+      line => line.words().list().first_items(4)
+        == ["document-id", "zero", "keep-best", "per-query"]
+    )
+  })
+}
+
+test "explain refuses a bad table" with scenarios {
+  with_example(() => {
+    write_file("other", "method MAP\nbert 0.5\n")
+    expect run_command("explain rankings answers other")
+      == refused("table, line 2: the rankings have no method named bert")
   })
 }

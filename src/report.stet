@@ -1,4 +1,4 @@
-// The text that the commands print.
+// The table that the score command prints.
 import unicode
 import ./conventions { Conventions }
 import ./experiment { Experiment }
@@ -22,6 +22,6 @@ pub fn score_table(
   unicode.format_table(rows, [])
 }
 
-fn shown(score: Fraction?, style: Style) -> Text {
+pub fn shown(score: Fraction?, style: Style) -> Text {
   if score is some(value) { style.round(value).text() } else { "-" }
 }

@@ -1,0 +1,81 @@
+// The report of the explain command.
+import unicode
+import ./conventions { Conventions }
+import ./experiment { Method }
+import ./published { Cell }
+import ./report { shown }
+import ./search { Trial, matching, try_all }
+
+pub type Explanation { methods: [Method], cells: [Cell], trials: List<Trial>, matches: List<Trial> }
+
+pub fn Explanation.new(methods: [Method], cells: [Cell]) -> Explanation {
+  trials = try_all(methods, cells)
+  matches = matching(trials, cells)
+  Explanation { methods, cells, trials, matches }
+}
+
+pub fn Explanation.is_reproduced(self) -> Bool { not @matches.is_empty() }
+
+pub fn Explanation.text(self) -> Text {
+  if @is_reproduced() { @match_section() } else { @near_miss_section() }
+}
+
+fn Explanation.match_section(self) -> Text {
+  heading =
+    "Reproduced. Every printed digit is matched by {@matches.size} of {@trials.size} combinations:"
+  "{heading}\n\n{combination_table(@matches, trial => @halfway_note(trial))}"
+}
+
+fn Explanation.halfway_note(self, trial: Trial) -> Text {
+  var names = List<Text>()
+  for at, cell in @cells {
+    if trial.scores[at] is some(score) and cell.printed.fit(score) == :halfway {
+      names.push(@name_of(cell))
+    }
+  }
+
+  if names.is_empty() { "" } else { "exactly halfway: {names.join(", ")}" }
+}
+
+fn Explanation.near_miss_section(self) -> Text {
+  heading = "Not reproduced. None of the {@trials.size} combinations matches every printed digit."
+  fewest = @trials.map(trial => trial.misses(@cells).size).min() else panic("there are trials")
+  if fewest == @cells.size { return "{heading}\nNone matches even one score.\n" }
+
+  closest = @trials.filter(trial => trial.misses(@cells).size == fewest)
+  table = combination_table(closest, trial => @miss_note(trial))
+  "{heading}\nThe closest match {@cells.size - fewest} of the {@cells.size} scores:\n\n{table}"
+}
+
+fn Explanation.miss_note(self, trial: Trial) -> Text {
+  notes = trial.misses(@cells).map(at => {
+    cell = @cells[at]
+    "{@name_of(cell)} is {shown(trial.scores[at], cell.printed.style)}, not {cell.printed.text()}"
+  })
+
+  notes.join("; ")
+}
+
+fn Explanation.name_of(self, cell: Cell) -> Text {
+  "{@methods[cell.method].name} {cell.metric.label()}"
+}
+
+const switch_names: List<Text> = ["ties", "empty", "duplicates", "averaging"]
+
+// The value of each switch, spelled as on the command line.
+fn switch_values(conventions: Conventions) -> List<Text> {
+  Conventions { ties, empty, duplicates, averaging } = conventions
+  [ties.name, empty.name, duplicates.name, averaging.name].map(name => name.replace("_", "-"))
+}
+
+fn combination_table(trials: [Trial], note: fn(Trial) -> Text) -> Text {
+  var rows: List<List<Text>> = [switch_names]
+  for trial in trials {
+    var row = switch_values(trial.conventions)
+    remark = note(trial)
+    if not remark.is_empty() { row.push(remark) }
+    rows.push(row)
+  }
+
+  unicode.format_table(rows, [])
+}
