@@ -1,10 +1,13 @@
 // The report of the explain command.
 import unicode
-import ./conventions { Conventions }
+import ./conventions { Conventions, corrected }
 import ./experiment { Method }
+import ./fraction { Fraction }
+import ./metric { Metric }
 import ./published { Cell }
 import ./report { shown }
 import ./search { Trial, matching, try_all }
+import ./winners { verdict, winners }
 
 pub type Explanation { methods: [Method], cells: [Cell], trials: List<Trial>, matches: List<Trial> }
 
@@ -17,7 +20,8 @@ pub fn Explanation.new(methods: [Method], cells: [Cell]) -> Explanation {
 pub fn Explanation.is_reproduced(self) -> Bool { not @matches.is_empty() }
 
 pub fn Explanation.text(self) -> Text {
-  if @is_reproduced() { @match_section() } else { @near_miss_section() }
+  finding = if @is_reproduced() { @match_section() } else { @near_miss_section() }
+  [finding, @correction_section(), @winner_section()].join("\n")
 }
 
 fn Explanation.match_section(self) -> Text {
@@ -54,6 +58,42 @@ fn Explanation.miss_note(self, trial: Trial) -> Text {
   })
 
   notes.join("; ")
+}
+
+fn Explanation.correction_section(self) -> Text {
+  scores = @scores_under(corrected)
+  var rows: List<List<Text>> = [["method", "metric", "published", "corrected"]]
+  for at, cell in @cells {
+    now = shown(scores[at], cell.printed.style)
+    rows.push([@methods[cell.method].name, cell.metric.label(), cell.printed.text(), now])
+  }
+
+  conventions = switch_values(corrected).join(", ")
+  "Under the corrected conventions ({conventions}):\n\n{unicode.format_table(rows, [])}"
+}
+
+fn Explanation.winner_section(self) -> Text {
+  published_scores = @cells.map(cell => some(cell.printed.value()))
+  var rows: List<List<Text>> = [["metric", "published", "corrected", "winner"]]
+  for metric in @metrics() {
+    before = winners(@cells, published_scores, metric)
+    after = winners(@cells, @scores_under(corrected), metric)
+    rows.push([metric.label(), @names(before), @names(after), verdict(before, after).text])
+  }
+
+  "The winning method:\n\n{unicode.format_table(rows, [])}"
+}
+
+fn Explanation.scores_under(self, conventions: Conventions) -> [Fraction?] {
+  trial = @trials.first_where(trial => trial.conventions == conventions)
+    else panic("every combination was tried")
+  trial.scores
+}
+
+fn Explanation.metrics(self) -> List<Metric> { Set.of(@cells.map(cell => cell.metric)).keys() }
+
+fn Explanation.names(self, methods: [Size]) -> Text {
+  methods.map(method => @methods[method].name).join(" = ")
 }
 
 fn Explanation.name_of(self, cell: Cell) -> Text {

@@ -32,3 +32,15 @@ test "a near miss isn't called reproduced" {
   expect lines[4] == "average zero keep-best per-query low MRR is 0.25, not 0.26"
   expect lines_for("method MRR\ntied 0.1")[1] == "None matches even one score."
 }
+
+test "the corrected winner comes from exact scores, and the published one from its digits" {
+  lines = lines_for("method P@4 P@2 MRR\ntied 0.25 0.5 0.5\nlow 0.25 0.6 0.5")
+  expect lines.last_items(3) == [
+    "P@4 tied = low tied = low same",
+    "P@2 low tied changes",
+    "MRR tied = low tied the tie differs",
+  ]
+
+  // Both corrected scores print as 0 here.
+  expect lines_for("method P@3\ntied 0\nlow 0").last() == "P@3 tied = low tied the tie differs"
+}

@@ -70,6 +70,30 @@ test "explain traces the example to the old shortcuts" with scenarios {
         best-case  skip-no-results  keep-all    pooled
         best-case  skip-both        keep-all    pooled
 
+        Under the corrected conventions (average, zero, keep-best, per-query):
+
+        method  metric  published  corrected
+        bm25    P@5     0.475      0.475
+        bm25    R@5     0.613      0.640
+        bm25    MRR     0.750      0.750
+        bm25    MAP     0.511      0.531
+        fusion  P@5     0.514      0.425
+        fusion  R@5     0.643      0.563
+        fusion  MRR     0.790      0.692
+        fusion  MAP     0.573      0.467
+        votes   P@5     0.475      0.433
+        votes   R@5     0.613      0.539
+        votes   MRR     0.875      0.782
+        votes   MAP     0.552      0.447
+
+        The winning method:
+
+        metric  published  corrected  winner
+        P@5     fusion     bm25       changes
+        R@5     fusion     bm25       changes
+        MRR     votes      votes      same
+        MAP     fusion     bm25       changes
+
         """,
     }
   })
