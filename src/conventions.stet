@@ -35,3 +35,15 @@ pub const corrected = Conventions {
   duplicates: :keep_best,
   averaging: :per_query,
 }
+
+// Returns, for each choice here that isn't the corrected one, the conventions with only that quirk.
+pub fn Conventions.quirks(self) -> List<Conventions> {
+  alone = [
+    Conventions { ..corrected, ties: @ties },
+    Conventions { ..corrected, empty: @empty },
+    Conventions { ..corrected, duplicates: @duplicates },
+    Conventions { ..corrected, averaging: @averaging },
+  ]
+
+  alone.filter(conventions => conventions != corrected)
+}

@@ -21,7 +21,9 @@ pub fn Explanation.is_reproduced(self) -> Bool { not @matches.is_empty() }
 
 pub fn Explanation.text(self) -> Text {
   finding = if @is_reproduced() { @match_section() } else { @near_miss_section() }
-  [finding, @correction_section(), @winner_section()].join("\n")
+  var sections: List<Text> = [finding, @correction_section(), @winner_section()]
+  if @quirk_section() is some(section) { sections.push(section) }
+  sections.join("\n")
 }
 
 fn Explanation.match_section(self) -> Text {
@@ -84,6 +86,24 @@ fn Explanation.winner_section(self) -> Text {
   "The winning method:\n\n{unicode.format_table(rows, [])}"
 }
 
+// Takes each quirk that a match has, with the other conventions corrected, and says where that
+// alone gives other winners. Returns none if it never does.
+fn Explanation.quirk_section(self) -> Text? {
+  var rows = List<List<Text>>()
+  for quirk in Set.of(@matches.flat_map(trial => trial.conventions.quirks())) {
+    for metric in @metrics() {
+      with_quirk = winners(@cells, @scores_under(quirk), metric)
+      if with_quirk != winners(@cells, @scores_under(corrected), metric) {
+        rows.push([command_line(quirk), metric.label(), @names(with_quirk)])
+      }
+    }
+  }
+
+  if rows.is_empty() { return none }
+  rows.insert(0, ["quirk", "metric", "winner"])
+  "Quirks that are enough to change the winner on their own:\n\n{unicode.format_table(rows, [])}"
+}
+
 fn Explanation.scores_under(self, conventions: Conventions) -> [Fraction?] {
   trial = @trials.first_where(trial => trial.conventions == conventions)
     else panic("every combination was tried")
@@ -106,6 +126,17 @@ const switch_names: List<Text> = ["ties", "empty", "duplicates", "averaging"]
 fn switch_values(conventions: Conventions) -> List<Text> {
   Conventions { ties, empty, duplicates, averaging } = conventions
   [ties.name, empty.name, duplicates.name, averaging.name].map(name => name.replace("_", "-"))
+}
+
+// The switches that the score command needs for these conventions.
+fn command_line(conventions: Conventions) -> Text {
+  defaults = switch_values(corrected)
+  var switches = List<Text>()
+  for at, value in switch_values(conventions) {
+    if value != defaults[at] { switches.push("--{switch_names[at]} {value}") }
+  }
+
+  switches.join(" ")
 }
 
 fn combination_table(trials: [Trial], note: fn(Trial) -> Text) -> Text {

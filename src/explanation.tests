@@ -44,3 +44,15 @@ test "the corrected winner comes from exact scores, and the published one from i
   // Both corrected scores print as 0 here.
   expect lines_for("method P@3\ntied 0\nlow 0").last() == "P@3 tied = low tied the tie differs"
 }
+
+// A match may have any convention for duplicates, empty queries and averaging, but only ties
+// matter.
+test "a quirk is blamed only if a match has it, and it changes a winner" {
+  expect lines_for("method P@1\ntied 0.00\nlow 0.00").last_items(3) == [
+    "quirk metric winner",
+    "--ties document-id P@1 tied = low",
+    "--ties worst-case P@1 tied = low",
+  ]
+
+  expect not lines_for("method P@1\ntied 1.00\nlow 0.00").has("quirk metric winner")
+}

@@ -94,6 +94,20 @@ test "explain traces the example to the old shortcuts" with scenarios {
         MRR     votes      votes      same
         MAP     fusion     bm25       changes
 
+        Quirks that are enough to change the winner on their own:
+
+        quirk                    metric  winner
+        --ties best-case         P@5     bm25 = votes
+        --ties best-case         MAP     votes
+        --empty skip-no-results  P@5     fusion
+        --empty skip-no-results  R@5     fusion
+        --empty skip-no-results  MRR     fusion
+        --empty skip-no-results  MAP     fusion
+        --empty skip-both        P@5     fusion
+        --empty skip-both        R@5     fusion
+        --empty skip-both        MRR     fusion
+        --empty skip-both        MAP     fusion
+
         """,
     }
   })
