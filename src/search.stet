@@ -31,13 +31,7 @@ pub fn try_all(methods: [Method], cells: [Cell]) -> List<Trial> {
 
   var trials = List<Trial>()
   for i, ties in Ties.all {
-    invariant every trial in trials { has_true_scores(trial, methods, cells) }
-    invariant every c: Conventions {
-      if Int(c.ties) < i { has_tried(trials, c) }
-    }
-
     for j, duplicates in Duplicates.all {
-      invariant every trial in trials { has_true_scores(trial, methods, cells) }
       invariant every c: Conventions {
         if Int(c.ties) < i or (c.ties == ties and Int(c.duplicates) < j) { has_tried(trials, c) }
       }
@@ -67,11 +61,6 @@ fn try_ordering(
   credits = cells.map(cell => credits_of(rankings[cell.method], cell.metric))
   var trials = List<Trial>()
   for i, empty in Empty.all {
-    invariant every trial in trials { has_true_scores(trial, methods, cells) }
-    invariant every c: Conventions {
-      if c.ties == ties and c.duplicates == duplicates and Int(c.empty) < i { has_tried(trials, c) }
-    }
-
     for j, averaging in Averaging.all {
       invariant every trial in trials { has_true_scores(trial, methods, cells) }
       invariant every c: Conventions {
