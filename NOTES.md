@@ -17,3 +17,19 @@
 4. A method is called the winner only if no other scores higher, and a shared win names them all.
 5. A table that the lab's old module printed is always traced to that module's shortcuts.
 6. Input that can't be understood is refused, and is never scored as if it were something else.
+
+## Other rules
+- The answers file says which queries there are. A ranked query that it doesn't mention is left out
+  under every convention, with a warning. A query with no correct answer needs a line of grade 0.
+- Answers that mark one document both right and wrong for a query are refused.
+- Saved scores tie when they're the same 64-bit float. An infinite score is allowed, and NaN isn't.
+- A table's score has at most 5,000 digits. It's a percentage only if it ends in `%`.
+- A table is compared with exact scores, so one that prints a float's noise, at some 16 digits,
+  won't be reproduced.
+- Where the conventions leave nothing to divide by, there's no score. It prints as `-`, and
+  reproduces nothing, not even 0.
+- Scores that the program prints round an exact half upward.
+- Only the methods that the table reports for a metric compete for it. The published winner goes by
+  the printed numbers, and every other winner by exact scores.
+- The winner "changes" if no published winner still wins. If some do, but the winners aren't all
+  the same, "the tie differs".
