@@ -1,5 +1,6 @@
 // An experiment's saved rankings, joined to the correct answers by the lab's old module.
 import ./lab { Lab }
+import ./screen
 
 // A level orders and ties just as the saved score does, and has none of a float's odd cases.
 pub type Level = Int where it > Int.min_value()
@@ -18,6 +19,8 @@ pub data Experiment { methods: List<Method>, unjudged_queries: List<Text> }
 pub data BadInput { message: Text }
 
 pub fn load(rankings: Str, answers: Str) -> Experiment {
+  screen.check(:answers, answers)
+  screen.check(:rankings, rankings)
   joined = Lab.join(rankings, answers) catch e { fail BadInput { message: e.message } }
   first = joined.methods.first() else fail BadInput { message: "rankings: there are no results" }
   if first.queries.is_empty() { fail BadInput { message: "answers: there are no queries" } }

@@ -35,6 +35,48 @@ test "input that can't be understood is refused" {
   expect refusal(ranked, "") == "answers: there are no queries"
 }
 
+test "a number that only Python would read is refused" {
+  number = each("1_0", "0_1", "1_000.5", "1e1_0", "١٠", "１")
+  expect refusal("\nq Q0 a 1 {number} m", "q 0 a 1") == "rankings, line 2: the score isn't a number"
+  expect refusal("q Q0 a 1 1 m", "q 0 a {number}")
+    == "answers, line 1: the grade isn't a whole number"
+}
+
+expect refusal("q_1 Q0 é_1 1 1 m_1", "q_1 0 é_1 1") == "accepted"
+
+// Every way to join one to four of these pieces.
+fn spellings() -> List<Text> {
+  pieces: List<Text> = ["0", "1", "-", "+", ".", "e", "_", ",", "x", "٣", "inf", "nan"]
+  var all = copy pieces
+  for _ in 1..4 {
+    all = pieces + all.flat_map(start => pieces.map(piece => start + piece))
+  }
+
+  all
+}
+
+fn only_hit(score: Str, grade: Str) -> Hit? {
+  loaded = load("q Q0 a 1 {score} m", "q 0 a {grade}") catch _ { return none }
+  loaded.methods[0].queries[0].hits[0]
+}
+
+// Stet's parser shares nothing with Python's, which the join uses. It only reads finite numbers.
+fn second_reading(word: Str) -> F64? {
+  match word {
+    "inf" | "+inf" => F64.infinity()
+    "-inf" => -F64.infinity()
+    else => word.to_float()
+  }
+}
+
+test "a score or a grade is read as a second parser reads it, or is refused as that refuses it" {
+  for word in spellings() {
+    level = if second_reading(word) is some(score) { level_of(score) } else { none }
+    expect (word, only_hit(word, "1")?.level) == (word, level)
+    expect (word, only_hit("1", word)?.is_correct) == (word, word.to_int().map(grade => grade > 0))
+  }
+}
+
 test "levels order and tie as scores do" (a: F64, b: F64) {
   expect (level_of(a) is none) == a.is_nan()
   if level_of(a) is some(x) and level_of(b) is some(y) {
