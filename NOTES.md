@@ -22,6 +22,11 @@
 - The answers file says which queries there are. A ranked query that it doesn't mention is left out
   under every convention, with a warning. A query with no correct answer needs a line of grade 0.
 - Answers that mark one document both right and wrong for a query are refused.
+- A saved score or grade is written in the digits 0 to 9 with no separators, so `1_0` is refused.
+- A file may begin with one byte-order mark. Rankings or answers with another are refused, and so
+  are those with a control character, an unusual space or an invisible formatting character. The
+  two zero-width joiners are allowed, since some scripts spell with them.
+- There are no comments. A line of rankings or answers that begins with `#` is refused.
 - Saved scores tie when they're the same 64-bit float. An infinite score is allowed, and NaN isn't.
 - A table's score has at most 5,000 digits. It's a percentage only if it ends in `%`.
 - A table is compared with exact scores, so one that prints a float's noise, at some 16 digits,

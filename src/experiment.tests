@@ -35,6 +35,46 @@ test "input that can't be understood is refused" {
   expect refusal(ranked, "") == "answers: there are no queries"
 }
 
+test "a character that can't be seen is refused, wherever it is in a line" {
+  (char, code) = each(
+    ("\u{0}", "0000"),
+    ("\r", "000D"),
+    ("\u{1a}", "001A"),
+    ("\u{1f}", "001F"),
+    ("\u{7f}", "007F"),
+    ("\u{85}", "0085"),
+    ("\u{a0}", "00A0"),
+    ("\u{ad}", "00AD"),
+    ("\u{200b}", "200B"),
+    ("\u{200e}", "200E"),
+    ("\u{2028}", "2028"),
+  )
+
+  ranked = "q Q0 a 1 1 m"
+  judged = "q 0 a 1"
+  problem = "line 2: there's an invisible character, U+{code}"
+  for at in 0..ranked.size {
+    expect refusal("\n{ranked[..at]}{char}{ranked[at..]}", judged) == "rankings, {problem}"
+  }
+
+  for at in 0..judged.size {
+    expect refusal(ranked, "\n{judged[..at]}{char}{judged[at..]}") == "answers, {problem}"
+  }
+}
+
+test "a comment isn't taken for a query" {
+  expect refusal("q Q0 a 1 1 m", each("# qrels version 2", " #q 0 b 1", "#") + "\nq 0 a 1")
+    == "answers, line 1: a line can't begin with #"
+  expect refusal("#q Q0 a 1 1 m", "q 0 a 1") == "rankings, line 1: a line can't begin with #"
+}
+
+test "an id may be in any script, and have any punctuation" {
+  id = each("a_1", "é", "文書", "C#", "می\u{200c}رود", "١٠")
+  method = load("{id} Q0 {id} 1 1 {id}\r\r\n", "{id}\t0\t{id}\t1 \r\n").methods[0]
+  expect method.name == id and method.queries.size == 1
+  expect method.queries[0].hits.map(hit => hit.document == id and hit.is_correct) == [true]
+}
+
 test "a number that only Python would read is refused" {
   number = each("1_0", "0_1", "1_000.5", "1e1_0", "١٠", "１")
   expect refusal("\nq Q0 a 1 {number} m", "q 0 a 1") == "rankings, line 2: the score isn't a number"

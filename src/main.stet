@@ -6,10 +6,17 @@ import system
 import ./conventions { Averaging, Conventions, Duplicates, Empty, Ties, corrected }
 import ./experiment { BadInput, Experiment }
 import ./explanation { Explanation }
+import ./lab { Lab }
 import ./metric { Metric }
 import ./printed { Places, Style }
 import ./published
 import ./report
+import ./screen
+
+// No text reaches the old join unless it has passed the screen.
+claim before Lab.join(rankings, answers) {
+  screen.check(:rankings, rankings) returned _ and screen.check(:answers, answers) returned _
+}
 
 // Finds out why a published score differs from the one that its saved rankings get.
 type Command =

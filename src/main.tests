@@ -60,6 +60,18 @@ test "score refuses bad input" with scenarios {
   })
 }
 
+test "a byte-order mark where two files were joined is refused" with scenarios {
+  with_example(() => {
+    write_file("joined", "\u{feff}q1 0 d02 1\n\u{feff}q1 0 d14 1\n")
+    expect run_command(each("score rankings joined", "explain rankings joined table"))
+      == refused("answers, line 2: there's a byte-order mark, perhaps where two files were joined")
+
+    write_file("joined", "\u{feff}\u{feff}q1 Q0 d02 1 1 m\n")
+    expect run_command("score joined answers")
+      == refused("rankings, line 1: there's a byte-order mark, perhaps where two files were joined")
+  })
+}
+
 test "explain traces the example to the old shortcuts" with scenarios {
   with_example(() => {
     expect run_command("explain rankings answers table") == CommandResult {

@@ -1,5 +1,6 @@
 // Refuses the lines that the old join would accept, but read as something that they don't say.
 // Whatever the join refuses by itself is left to it.
+import unicode
 import ./experiment { BadInput }
 
 pub table Source | field_count: Size | number_at: Size | bad_number: Str {
@@ -16,8 +17,38 @@ pub fn check(source: Source, text: Str) {
 }
 
 fn problem_in(source: Source, line: Str) -> Text? {
+  if first_hidden(line.trim_end()) is some(char) { return hidden_problem(char) }
+
+  // The join has no comments, so one with the right number of words would become a query.
+  if line.trim_start().starts_with("#") { return "a line can't begin with #" }
   if has_odd_number(source, line) { return source.bad_number }
   none
+}
+
+fn first_hidden(line: Str) -> Char? {
+  for char in line.chars {
+    if is_hidden(char) { return char }
+  }
+
+  none
+}
+
+// The join would either split a line at such a character, or make it part of an id that looks just
+// like another.
+fn is_hidden(char: Char) -> Bool {
+  match char {
+    '\t' | ' '..='~' => false
+    '\u{200c}' | '\u{200d}' => false  // Persian and other scripts spell words with these joiners.
+    else => char.is_space() or unicode.category(char) is :control | :format
+  }
+}
+
+fn hidden_problem(char: Char) -> Text {
+  if char == '\u{feff}' {
+    return "there's a byte-order mark, perhaps where two files were joined"
+  }
+
+  "there's an invisible character, U+{Int(char).hex(4).upper_ascii()}"
 }
 
 // Python reads 1_0 as 10, and takes the digits of any script.
