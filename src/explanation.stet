@@ -6,18 +6,32 @@ import ./fraction { Fraction }
 import ./metric { Metric }
 import ./published { Cell }
 import ./report { shown }
-import ./search { Trial, matching, try_all }
+import ./search { Trial, has_tried, has_true_scores, matching, reproduces_table, try_all }
 import ./winners { verdict, winners }
 
 pub type Explanation { methods: [Method], cells: [Cell], trials: List<Trial>, matches: List<Trial> }
+  claim every conventions: Conventions { has_tried(@trials, conventions) }
+  claim every trial in @trials { has_true_scores(trial, @methods, @cells) }
+
+  // Every combination that reproduces the table is a match, once, and no other is.
+  claim @matches.all_distinct(trial => trial.conventions)
+  claim every conventions: Conventions {
+    has_tried(@matches, conventions) == reproduces_table(conventions, @methods, @cells)
+  }
 
 pub fn Explanation.new(methods: [Method], cells: [Cell]) -> Explanation {
+  claim result.methods == methods and result.cells == cells
+
   trials = try_all(methods, cells)
   matches = matching(trials, cells)
   Explanation { methods, cells, trials, matches }
 }
 
-pub fn Explanation.is_reproduced(self) -> Bool { not @matches.is_empty() }
+pub fn Explanation.is_reproduced(self) -> Bool {
+  claim result == any conventions: Conventions { reproduces_table(conventions, @methods, @cells) }
+
+  not @matches.is_empty()
+}
 
 pub fn Explanation.text(self) -> Text {
   finding = if @is_reproduced() { @match_section() } else { @near_miss_section() }

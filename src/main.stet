@@ -12,6 +12,7 @@ import ./printed { Places, Style }
 import ./published
 import ./report
 import ./screen
+import ./search { reproduces_table }
 
 // No text reaches the old join unless it has passed the screen.
 claim before Lab.join(rankings, answers) {
@@ -69,6 +70,16 @@ fn load_experiment(rankings: Path, answers: Path) -> Experiment {
 }
 
 fn run_explain(rankings: Path, answers: Path, table: Path) -> u8 {
+  // The exit code says whether any combination reproduces the table that was read.
+  claim if succeeds {
+    any experiment.load(_, _) returned saved {
+      any published.read_table(_, _) returned reported {
+        (result == 0)
+          == any conventions: Conventions { reproduces_table(conventions, saved.methods, reported) }
+      }
+    }
+  }
+
   table_text = read_input(table)
   loaded = load_experiment(rankings, answers)
   cells = published.read_table(table_text, loaded.methods.map(method => method.name))

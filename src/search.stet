@@ -14,9 +14,21 @@ pub data Trial { conventions: Conventions, scores: List<Fraction?> }
 pub spec fn has_true_scores(trial: Trial, methods: [Method], cells: [Cell]) -> Bool {
   trial.scores.size == cells.size and every at, cell in cells {
     cell.method < methods.size
-      and if score(methods[cell.method].queries, cell.metric, trial.conventions) returns found {
-        trial.scores[at] == found
-      }
+      and score(methods[cell.method].queries, cell.metric, trial.conventions) returns _
+      and trial.scores[at] == score(methods[cell.method].queries, cell.metric, trial.conventions)
+  }
+}
+
+// There's a score, and it's within half a step of the cell's last printed digit.
+pub spec fn rounds_to(cell: Cell, found: Fraction?) -> Bool {
+  found is some(value) and 2 * gap(cell.printed, value) <= value.bottom.value()
+}
+
+pub spec fn reproduces_table(conventions: Conventions, methods: [Method], cells: [Cell]) -> Bool {
+  every cell in cells {
+    cell.method < methods.size
+      and score(methods[cell.method].queries, cell.metric, conventions) returns _
+      and rounds_to(cell, score(methods[cell.method].queries, cell.metric, conventions))
   }
 }
 
@@ -28,13 +40,19 @@ pub fn try_all(methods: [Method], cells: [Cell]) -> List<Trial> {
   require cells.all(cell => cell.method < methods.size)
   claim every conventions: Conventions { has_tried(result, conventions) }
   claim every trial in result { has_true_scores(trial, methods, cells) }
+  claim result.all_distinct(trial => trial.conventions)
 
   var trials = List<Trial>()
   for i, ties in Ties.all {
+    invariant every c: Conventions { has_tried(trials, c) == (Int(c.ties) < i) }
+    invariant trials.all_distinct(trial => trial.conventions)
+
     for j, duplicates in Duplicates.all {
       invariant every c: Conventions {
-        if Int(c.ties) < i or (c.ties == ties and Int(c.duplicates) < j) { has_tried(trials, c) }
+        has_tried(trials, c) == (Int(c.ties) < i or (c.ties == ties and Int(c.duplicates) < j))
       }
+
+      invariant trials.all_distinct(trial => trial.conventions)
 
       trials.append(try_ordering(methods, cells, ties, duplicates))
     }
@@ -52,24 +70,31 @@ fn try_ordering(
 ) -> List<Trial> {
   require cells.all(cell => cell.method < methods.size)
   claim every c: Conventions {
-    if c.ties == ties and c.duplicates == duplicates { has_tried(result, c) }
+    has_tried(result, c) == (c.ties == ties and c.duplicates == duplicates)
   }
 
   claim every trial in result { has_true_scores(trial, methods, cells) }
+  claim result.all_distinct(trial => trial.conventions)
 
   rankings = methods.map(method => arrange_all(method.queries, ties, duplicates))
   credits = cells.map(cell => credits_of(rankings[cell.method], cell.metric))
   var trials = List<Trial>()
   for i, empty in Empty.all {
+    invariant trials.all_distinct(trial => trial.conventions)
+    invariant every c: Conventions {
+      has_tried(trials, c) == (c.ties == ties and c.duplicates == duplicates and Int(c.empty) < i)
+    }
+
     for j, averaging in Averaging.all {
       invariant every trial in trials { has_true_scores(trial, methods, cells) }
       invariant every c: Conventions {
-        if c.ties == ties
+        has_tried(trials, c)
+          == (c.ties == ties
             and c.duplicates == duplicates
-            and (Int(c.empty) < i or (c.empty == empty and Int(c.averaging) < j)) {
-          has_tried(trials, c)
-        }
+            and (Int(c.empty) < i or (c.empty == empty and Int(c.averaging) < j)))
       }
+
+      invariant trials.all_distinct(trial => trial.conventions)
 
       trials.push(Trial {
         conventions: Conventions { ties, empty, duplicates, averaging },
@@ -82,14 +107,14 @@ fn try_ordering(
 }
 
 pub fn is_reproduced(cell: Cell, found: Fraction?) -> Bool {
-  claim result == (found is some(value) and 2 * gap(cell.printed, value) <= value.bottom.value())
+  claim result == rounds_to(cell, found)
 
   found is some(value) and cell.printed.fit(value) != :misses
 }
 
 // Returns the positions of the cells that this trial doesn't reproduce.
 pub fn Trial.misses(self, cells: [Cell]) -> List<Int> {
-  claim result.is_empty() == every at, cell in cells { is_reproduced(cell, @scores[at]) }
+  claim result.is_empty() == every at, cell in cells { rounds_to(cell, @scores[at]) }
 
   var missed = List<Int>()
   for at, cell in cells {
@@ -101,9 +126,13 @@ pub fn Trial.misses(self, cells: [Cell]) -> List<Int> {
 
 pub fn matching(trials: [Trial], cells: [Cell]) -> List<Trial> {
   require trials.all(trial => trial.scores.size == cells.size)
+  claim if trials.all_distinct(trial => trial.conventions) {
+    result.all_distinct(trial => trial.conventions)
+  }
+
   claim every trial in result { trials.has(trial) }
   claim every trial in trials {
-    result.has(trial) == every at, cell in cells { is_reproduced(cell, trial.scores[at]) }
+    result.has(trial) == every at, cell in cells { rounds_to(cell, trial.scores[at]) }
   }
 
   trials.filter(trial => trial.misses(cells).is_empty())
