@@ -18,5 +18,6 @@ test "a method with no score doesn't win" {
 }
 
 expect verdict([0], [0]) == :same and verdict([0, 1], [0, 1]) == :same
+expect verdict([0, 1], [1, 0]) == :same and verdict([0, 0], [0]) == :same
 expect verdict([0], [1]) == :changes and verdict([0, 1], [2]) == :changes
 expect verdict([0, 1], [1]) == :tie_differs and verdict([1], [1, 2]) == :tie_differs
