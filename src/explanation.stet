@@ -6,7 +6,9 @@ import ./fraction { Fraction }
 import ./metric { Metric }
 import ./published { Cell }
 import ./report { shown }
-import ./search { Trial, has_tried, has_true_scores, matching, reproduces_table, try_all }
+import ./search {
+  Trial, has_tried, has_true_scores, matching, missed_positions, reproduces_table, try_all,
+}
 import ./winners { verdict, winners }
 
 pub type Explanation { methods: [Method], cells: [Cell], trials: List<Trial>, matches: List<Trial> }
@@ -31,6 +33,20 @@ pub fn Explanation.is_reproduced(self) -> Bool {
   claim result == any conventions: Conventions { reproduces_table(conventions, @methods, @cells) }
 
   not @matches.is_empty()
+}
+
+// Returns the trials that miss the fewest scores.
+fn Explanation.closest(self) -> List<Trial> {
+  claim not result.is_empty()
+  claim every trial in result { @trials.has(trial) }
+  claim every trial in @trials {
+    result.has(trial) == every other in @trials {
+      missed_positions(trial, @cells).size <= missed_positions(other, @cells).size
+    }
+  }
+
+  fewest = @trials.map(trial => trial.misses(@cells).size).min() else panic("there are trials")
+  @trials.filter(trial => trial.misses(@cells).size == fewest)
 }
 
 pub fn Explanation.text(self) -> Text {
@@ -59,10 +75,10 @@ fn Explanation.halfway_note(self, trial: Trial) -> Text {
 
 fn Explanation.near_miss_section(self) -> Text {
   heading = "Not reproduced. None of the {@trials.size} combinations matches every printed digit."
-  fewest = @trials.map(trial => trial.misses(@cells).size).min() else panic("there are trials")
+  closest = @closest()
+  fewest = closest[0].misses(@cells).size
   if fewest == @cells.size { return "{heading}\nNone matches even one score.\n" }
 
-  closest = @trials.filter(trial => trial.misses(@cells).size == fewest)
   table = combination_table(closest, trial => @miss_note(trial))
   "{heading}\nThe closest match {@cells.size - fewest} of the {@cells.size} scores:\n\n{table}"
 }

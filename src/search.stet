@@ -112,8 +112,16 @@ pub fn is_reproduced(cell: Cell, found: Fraction?) -> Bool {
   found is some(value) and cell.printed.fit(value) != :misses
 }
 
+pub spec fn missed_positions(trial: Trial, cells: [Cell]) -> [Int] {
+  require trial.scores.size == cells.size
+
+  range_list(0, cells.size).filter(at => not rounds_to(cells[at], trial.scores[at]))
+}
+
 // Returns the positions of the cells that this trial doesn't reproduce.
 pub fn Trial.misses(self, cells: [Cell]) -> List<Int> {
+  require @scores.size == cells.size
+  claim result == missed_positions(self, cells)
   claim result.is_empty() == every at, cell in cells { rounds_to(cell, @scores[at]) }
 
   var missed = List<Int>()
