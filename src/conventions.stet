@@ -36,8 +36,25 @@ pub const corrected = Conventions {
   averaging: :per_query,
 }
 
+// `quirk` makes just one choice that isn't the corrected one, and `whole` makes that choice too.
+pub spec fn is_quirk_of(quirk: Conventions, whole: Conventions) -> Bool {
+  departures = [
+    quirk.ties != corrected.ties,
+    quirk.empty != corrected.empty,
+    quirk.duplicates != corrected.duplicates,
+    quirk.averaging != corrected.averaging,
+  ]
+  departures.count(departs => departs) == 1
+    and (quirk.ties == corrected.ties or quirk.ties == whole.ties)
+    and (quirk.empty == corrected.empty or quirk.empty == whole.empty)
+    and (quirk.duplicates == corrected.duplicates or quirk.duplicates == whole.duplicates)
+    and (quirk.averaging == corrected.averaging or quirk.averaging == whole.averaging)
+}
+
 // Returns, for each choice here that isn't the corrected one, the conventions with only that quirk.
 pub fn Conventions.quirks(self) -> List<Conventions> {
+  claim every quirk: Conventions { result.has(quirk) == is_quirk_of(quirk, self) }
+
   alone = [
     Conventions { ..corrected, ties: @ties },
     Conventions { ..corrected, empty: @empty },

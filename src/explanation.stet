@@ -1,6 +1,6 @@
 // The report of the explain command.
 import unicode
-import ./conventions { Conventions, corrected }
+import ./conventions { Conventions, corrected, is_quirk_of }
 import ./experiment { Method }
 import ./fraction { Fraction }
 import ./metric { Metric }
@@ -9,7 +9,7 @@ import ./report { shown }
 import ./search {
   Trial, has_tried, has_true_scores, matching, missed_positions, reproduces_table, try_all,
 }
-import ./winners { verdict, winners }
+import ./winners { verdict, winners, wins }
 
 pub type Explanation { methods: [Method], cells: [Cell], trials: List<Trial>, matches: List<Trial> }
   claim every conventions: Conventions { has_tried(@trials, conventions) }
@@ -47,6 +47,78 @@ fn Explanation.closest(self) -> List<Trial> {
 
   fewest = @trials.map(trial => trial.misses(@cells).size).min() else panic("there are trials")
   @trials.filter(trial => trial.misses(@cells).size == fewest)
+}
+
+fn published_score(cell: Cell) -> Fraction? { cell.printed.value() }
+
+fn Explanation.published_winners(self, metric: Metric) -> List<Size> {
+  claim every method: Size {
+    result.has(method) == wins(method, @cells, @cells.map(cell => published_score(cell)), metric)
+  }
+
+  winners(@cells, @cells.map(cell => published_score(cell)), metric)
+}
+
+spec fn Explanation.wins_under(
+  self,
+  conventions: Conventions,
+  metric: Metric,
+  method: Int,
+) -> Bool {
+  any trial in @trials {
+    trial.conventions == conventions and wins(method, @cells, trial.scores, metric)
+  }
+}
+
+fn Explanation.winners_under(self, conventions: Conventions, metric: Metric) -> List<Size> {
+  claim every method: Size {
+    result.has(method) == @wins_under(conventions, metric, method)
+  }
+
+  winners(@cells, @scores_under(conventions), metric)
+}
+
+data Blame { quirk: Conventions, metric: Metric }
+
+// Takes each quirk that a match has, with the other conventions corrected, and says where that
+// alone gives other winners.
+fn Explanation.blames(self) -> List<Blame> {
+  claim every blame: Blame {
+    result.has(blame)
+      == ((any trial in @matches { is_quirk_of(blame.quirk, trial.conventions) })
+        and @changes_winners(blame))
+  }
+
+  suspects(@matched_quirks(), @metrics()).filter(blame => @is_to_blame(blame))
+}
+
+fn Explanation.matched_quirks(self) -> List<Conventions> {
+  claim every quirk: Conventions {
+    result.has(quirk) == any trial in @matches { is_quirk_of(quirk, trial.conventions) }
+  }
+
+  Set.of(@matches.flat_map(trial => trial.conventions.quirks())).keys()
+}
+
+fn suspects(quirks: [Conventions], metrics: [Metric]) -> List<Blame> {
+  claim every blame: Blame {
+    result.has(blame) == (quirks.has(blame.quirk) and metrics.has(blame.metric))
+  }
+
+  quirks.flat_map(quirk => metrics.map(metric => Blame { quirk, metric }))
+}
+
+spec fn Explanation.changes_winners(self, blame: Blame) -> Bool {
+  any method: Size {
+    @wins_under(blame.quirk, blame.metric, method) != @wins_under(corrected, blame.metric, method)
+  }
+}
+
+fn Explanation.is_to_blame(self, blame: Blame) -> Bool {
+  claim result == @changes_winners(blame)
+
+  verdict(@winners_under(blame.quirk, blame.metric), @winners_under(corrected, blame.metric))
+    != :same
 }
 
 pub fn Explanation.text(self) -> Text {
@@ -105,28 +177,21 @@ fn Explanation.correction_section(self) -> Text {
 }
 
 fn Explanation.winner_section(self) -> Text {
-  published_scores = @cells.map(cell => some(cell.printed.value()))
   var rows: List<List<Text>> = [["metric", "published", "corrected", "winner"]]
   for metric in @metrics() {
-    before = winners(@cells, published_scores, metric)
-    after = winners(@cells, @scores_under(corrected), metric)
+    before = @published_winners(metric)
+    after = @winners_under(corrected, metric)
     rows.push([metric.label(), @names(before), @names(after), verdict(before, after).text])
   }
 
   "The winning method:\n\n{unicode.format_table(rows, [])}"
 }
 
-// Takes each quirk that a match has, with the other conventions corrected, and says where that
-// alone gives other winners. Returns none if it never does.
 fn Explanation.quirk_section(self) -> Text? {
   var rows = List<List<Text>>()
-  for quirk in Set.of(@matches.flat_map(trial => trial.conventions.quirks())) {
-    for metric in @metrics() {
-      with_quirk = winners(@cells, @scores_under(quirk), metric)
-      if with_quirk != winners(@cells, @scores_under(corrected), metric) {
-        rows.push([command_line(quirk), metric.label(), @names(with_quirk)])
-      }
-    }
+  for blame in @blames() {
+    with_quirk = @winners_under(blame.quirk, blame.metric)
+    rows.push([command_line(blame.quirk), blame.metric.label(), @names(with_quirk)])
   }
 
   if rows.is_empty() { return none }
@@ -140,7 +205,13 @@ fn Explanation.scores_under(self, conventions: Conventions) -> [Fraction?] {
   trial.scores
 }
 
-fn Explanation.metrics(self) -> List<Metric> { Set.of(@cells.map(cell => cell.metric)).keys() }
+fn Explanation.metrics(self) -> List<Metric> {
+  claim every metric: Metric {
+    result.has(metric) == any cell in @cells { cell.metric == metric }
+  }
+
+  Set.of(@cells.map(cell => cell.metric)).keys()
+}
 
 fn Explanation.names(self, methods: [Size]) -> Text {
   methods.map(method => @methods[method].name).join(" = ")

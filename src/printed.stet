@@ -32,7 +32,11 @@ pub fn Printed.text(self) -> Text {
   if @style.is_percent { "{number}%" } else { number }
 }
 
-pub fn Printed.value(self) -> Fraction { Fraction { top: @digits, bottom: @style.scale() } }
+pub fn Printed.value(self) -> Fraction {
+  claim gap(self, result) == 0
+
+  Fraction { top: @digits, bottom: @style.scale() }
+}
 
 // Rounds to the nearest number of this style, and a half upward.
 pub fn Style.round(self, score: Fraction) -> Printed {
