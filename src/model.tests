@@ -3,9 +3,11 @@ import ./conventions { Conventions, Duplicates, Ties }
 import ./experiment { Hit, Query }
 import ./metric { Metric }
 
-// Scores are counted in parts of this, which is enough to keep them whole for five hits: it's 60
-// for the rank, 120 for the number of orders, and 60 for what's possible.
-const one = 60 * 120 * 60
+pub const max_hits = 12
+
+// Scores are counted in parts of this, which keeps them whole. Every number up to `max_hits`
+// divides 27,720, and a score is divided by a rank, by its orders, and by what's possible.
+const one = 27_720 * 27_720 * 27_720
 
 fn kept_copies(hits: [Hit], duplicates: Duplicates) -> List<Hit> {
   var kept = List<Hit>()
@@ -38,11 +40,13 @@ fn may_precede(a: Hit, b: Hit, was_earlier: Bool, ties: Ties) -> Bool {
   }
 }
 
-// Each order says which of its places hold a correct result.
+// Each order says which of its places hold a correct result. Those that look alike are listed once,
+// which leaves the mean as it was, since each comes about in the same number of ways.
 fn orders(hits: [Hit], ties: Ties) -> List<List<Bool>> {
   if hits.is_empty() { return [[]] }
   var found = List<List<Bool>>()
   for i, first in hits {
+    if found.any(order => order[0] == first.is_correct) { continue }
     var rest = List<Hit>(), may_lead = true
     for j, other in hits {
       if j == i { continue }

@@ -1,11 +1,14 @@
 import random
+import ./conventions { Duplicates, Ties }
 import ./experiment { Hit }
 import ./helpers { Sketches, query_of }
-import ./model { model_score }
+import ./model { max_hits, model_score }
+import ./study { Study }
 
 const metrics: List<Metric> = [
   :precision(1),
   :precision(3),
+  :precision(10),
   :recall(2),
   :recall(6),
   :reciprocal_rank,
@@ -53,6 +56,37 @@ test "every score agrees with the plain model" (sketches: Sketches, conventions:
   for metric in metrics {
     (top, bottom) = model_score(queries, metric, conventions)
     expect is_score(score(queries, metric, conventions), top, bottom)
+  }
+}
+
+test "every score of a study's files agrees with the plain join and model" (
+  seed: u64,
+  empty: Empty,
+  duplicates: Duplicates,
+  averaging: Averaging,
+) {
+  var rng = random.new(seed)
+  drawn = Study.draw(edit rng, max_hits)
+  loaded = experiment.load(drawn.rankings(), drawn.answers()).methods
+  expect loaded.map(method => method.name) == drawn.names
+  for at, method in drawn.methods() {
+    for ties in Ties.all {
+      conventions = Conventions { ties, empty, duplicates, averaging }
+      metric = metrics[rng.below(metrics.size)]
+      (top, bottom) = model_score(method.queries, metric, conventions)
+      expect is_score(score(loaded[at].queries, metric, conventions), top, bottom)
+    }
+  }
+}
+
+test "a tie of any size up to ten agrees with the plain model" {
+  size = each(1..=10)
+  correct = each(0..=size)
+  tie = "{"CDEFGHIJKL"[..correct]}{"cdefghijkl"[correct..size]}".char_list().map(id => "{id}2")
+  queries = [query_of(correct + 2, "{each("A3", "a3")} {tie.join(" ")} B1")]
+  for metric in metrics {
+    (top, bottom) = model_score(queries, metric, corrected)
+    expect is_score(score(queries, metric, corrected), top, bottom)
   }
 }
 

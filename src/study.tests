@@ -1,0 +1,110 @@
+// Whole experiments drawn from a seed: their files, and what a plain join makes of them.
+import random { Rng }
+import ./experiment { Hit, Method, Query }
+
+// As text, these sort differently than they would by number, by length or without case.
+const documents: List<Text> = [
+  "d9", "d10", "d1", "d01", "D9", "d100", "9", "10", "d2", "é", "z", "d_1",
+]
+
+const query_ids: List<Text> = ["q9", "q10", "Q9", "q09"]
+
+// In the order that the program lists them.
+const method_names: List<Text> = ["Z", "a-rather-long-name", "m10", "m9"]
+
+// The ways to write each of five scores, from the lowest up. As text they'd sort differently too.
+const spellings: List<List<Text>> = [
+  ["-10", "-1e1"],
+  ["-2.5", "-2.50"],
+  ["0", "-0.0", "+.0"],
+  ["9", "09", "9."],
+  ["10", "1E1", "10.0"],
+]
+
+// `level` is a position in `spellings`.
+pub data Saved { method: Text, query: Text, document: Text, level: Size, score: Text }
+pub data Judgment { query: Text, document: Text, grade: Int }
+
+pub data Study {
+  names: List<Text>,
+  queries: List<Text>,
+  saved: List<Saved>,
+  judgments: List<Judgment>,
+}
+
+// There are two to four methods, and one to four queries. The first query has a correct answer and
+// results from every method, so every score exists. The others often lack one or both.
+pub fn Study.draw(edit rng: Rng, max_results: Int) -> Study {
+  var study = Study {
+    names: method_names[..2 + rng.below(3)],
+    queries: query_ids[..1 + rng.below(4)],
+    saved: [],
+    judgments: [],
+  }
+
+  pool = documents[..2 + rng.below(documents.size - 1)]
+  levels = 1 + rng.below(spellings.size)
+  for at, query in copy study.queries {
+    has_answers = at == 0 or rng.below(3) > 0
+    surely_judged = pick(edit rng, pool)
+    study.judgments.push(Judgment {
+      query,
+      document: surely_judged,
+      grade: if has_answers { 1 } else { 0 },
+    })
+
+    for document in pool {
+      if document == surely_judged or not has_answers or rng.below(4) == 0 { continue }
+      study.judgments.push(Judgment { query, document, grade: rng.below(4) - 1 })
+    }
+
+    for method in copy study.names {
+      if at > 0 and rng.below(3) == 0 { continue }
+      for _ in 0..1 + rng.below(max_results) {
+        level = rng.below(levels)
+        document = pick(edit rng, pool)
+        study.saved.push(Saved {
+          method,
+          query,
+          document,
+          level,
+          score: pick(edit rng, spellings[level]),
+        })
+      }
+    }
+  }
+
+  rng.shuffle(edit study.saved)
+  study
+}
+
+fn pick(edit rng: Rng, words: [Text]) -> Text { words[rng.below(words.size)] }
+
+// Each line's RANK is its position, so it changes when the lines are shuffled.
+pub fn Study.rankings(self) -> Text {
+  var text = ""
+  for at, line in @saved {
+    text.add("{line.query} Q0 {line.document} {at} {line.score} {line.method}\n")
+  }
+
+  text
+}
+
+pub fn Study.answers(self) -> Text {
+  @judgments.map(line => "{line.query} 0 {line.document} {line.grade}\n").join("")
+}
+
+pub fn Study.methods(self) -> List<Method> {
+  @names.map(name => Method { name, queries: @queries.map(query => @joined(name, query)) })
+}
+
+fn Study.joined(self, method: Str, query: Str) -> Query {
+  correct = @judgments.filter(line => line.query == query and line.grade > 0)
+  hits = @saved.filter(line => line.method == method and line.query == query).map(line => Hit {
+    level: line.level,
+    document: line.document,
+    is_correct: correct.any(answer => answer.document == line.document),
+  })
+
+  Query { answer_count: correct.size, hits }
+}
