@@ -1,4 +1,6 @@
+import random
 import server/scenarios { CommandResult, run_command, write_file }
+import ./study { Study }
 
 const rankings: [u8] = embed "../example/rankings.txt"
 const answers: [u8] = embed "../example/answers.txt"
@@ -151,4 +153,53 @@ test "explain refuses a bad table" with scenarios {
     expect run_command("explain rankings answers other")
       == refused("table, line 2: the rankings have no method named bert")
   })
+}
+
+fn write_study(drawn: Study) {
+  write_file("rankings", drawn.rankings())
+  write_file("answers", drawn.answers())
+}
+
+// The lines that aren't blank, with single spaces between their words.
+fn plain_lines(text: Str) -> List<Text> {
+  text.lines().filter(line => not line.is_blank()).map(line => line.words().list().join(" "))
+}
+
+test "the old module's table of several methods is traced to its shortcuts" (seed: u64)
+    with scenarios {
+  var rng = random.new(seed)
+  drawn = Study.draw(edit rng, 40)
+  with_example(() => {
+    write_study(drawn)
+    write_file("table", Lab.old_table(drawn.rankings(), drawn.answers()))
+    result = run_command("explain rankings answers table")
+    expect result.exit_code == 0 and result.stderr == ""
+    expect plain_lines(result.stdout)
+      .any(line => line.starts_with("best-case skip-no-results keep-all pooled"))
+  })
+}
+
+// All that the two commands print under the corrected conventions, to 30 places. The matches and
+// their quirks may depend on the saved order, and nothing matches this table.
+fn corrected_output(drawn: Study) -> Text {
+  write_study(drawn)
+  scores = " 99.{"0".repeat(30)}".repeat(4)
+  write_file(
+    "table",
+    "method P@1 R@10 MRR MAP\n" + drawn.names.map(name => "{name}{scores}\n").join(""),
+  )
+  scored = run_command("score rankings answers --places 30")
+  explained = run_command("explain rankings answers table")
+  expect scored.exit_code == 0 and explained.exit_code == 1
+  expect explained.stdout.contains("The winning method:")
+  scored.stdout + explained.stdout
+}
+
+test "shuffling the files' lines changes no corrected score or winner" (seed: u64) with scenarios {
+  var rng = random.new(seed)
+  drawn = Study.draw(edit rng, 40)
+  var shuffled = copy drawn
+  rng.shuffle(edit shuffled.saved)
+  rng.shuffle(edit shuffled.judgments)
+  with_example(() => { expect corrected_output(shuffled) == corrected_output(drawn) })
 }
