@@ -1,3 +1,4 @@
+import ./conventions { Averaging, Conventions, Duplicates, Empty, Ties }
 import ./experiment { Hit, Query }
 
 // Builds a query from hits such as "A3 b3 c1". The letter is the document, which is correct if it's
@@ -30,4 +31,18 @@ pub fn Sketch.query(self) -> Query {
       is_correct: @answers.has(letter),
     }),
   }
+}
+
+pub fn every_combination() -> List<Conventions> {
+  var all = List<Conventions>()
+  for n in 0..120 {
+    all.push(Conventions {
+      ties: Ties.all[n / 24],
+      duplicates: Duplicates.all[n / 8 % 3],
+      empty: Empty.all[n / 2 % 4],
+      averaging: Averaging.all[n % 2],
+    })
+  }
+
+  all
 }

@@ -1,5 +1,8 @@
 import random
 import server/scenarios { CommandResult, run_command, write_file }
+import ./helpers { every_combination }
+import ./model { model_score }
+import ./model_report { Reported, expected_report, hundredths_of, two_places }
 import ./study { Study }
 
 const rankings: [u8] = embed "../example/rankings.txt"
@@ -202,4 +205,45 @@ test "shuffling the files' lines changes no corrected score or winner" (seed: u6
   rng.shuffle(edit shuffled.saved)
   rng.shuffle(edit shuffled.judgments)
   with_example(() => { expect corrected_output(shuffled) == corrected_output(drawn) })
+}
+
+// Writes the model's scores under hidden conventions, with the rows in any order. Some scores are
+// left out, and in some tables a few are mistyped.
+fn publish(methods: [experiment.Method], edit rng: random.Rng) -> List<Reported> {
+  hidden = every_combination()[rng.below(120)]
+  has_typos = rng.below(2) == 0
+  var order = List.filled_by(methods.size, at => at), reported = List<Reported>()
+  var text = "method P@2 R@3 MRR MAP"
+  rng.shuffle(edit order)
+  for method in order {
+    text.add("\n{methods[method].name}")
+    for metric in [Metric.precision(2), :recall(3), :reciprocal_rank, :average_precision] {
+      if not reported.is_empty() and rng.below(4) == 0 {
+        text.add(" -")
+        continue
+      }
+
+      (top, bottom) = model_score(methods[method].queries, metric, hidden)
+      hundredths = hundredths_of(top, bottom) + if has_typos and rng.below(4) == 0 { 1 } else { 0 }
+      reported.push(Reported { method, metric, hundredths })
+      text.add(" {two_places(hundredths)}")
+    }
+  }
+
+  write_file("table", text)
+  reported
+}
+
+test "the whole report is what the plain model says" (seed: u64) with scenarios {
+  set_time_limit(120s)
+  var rng = random.new(seed)
+  drawn = Study.draw(edit rng, 7)
+  methods = drawn.methods()
+  with_example(() => {
+    write_study(drawn)
+    expected = expected_report(methods, publish(methods, edit rng))
+    result = run_command("explain rankings answers table")
+    expect plain_lines(result.stdout) == expected
+    expect result.exit_code == if expected[0].starts_with("Reproduced") { 0 } else { 1 }
+  })
 }

@@ -1,25 +1,11 @@
 import ./experiment
 import ./fraction { nat }
-import ./helpers { Sketches, query_of }
+import ./helpers { Sketches, every_combination, query_of }
 import ./lab { Lab }
 import ./metric { Metric }
 import ./model { model_score }
 import ./printed { Printed, Style }
 import ./published { read_table }
-
-fn every_combination() -> List<Conventions> {
-  var all = List<Conventions>()
-  for n in 0..120 {
-    all.push(Conventions {
-      ties: Ties.all[n / 24],
-      duplicates: Duplicates.all[n / 8 % 3],
-      empty: Empty.all[n / 2 % 4],
-      averaging: Averaging.all[n % 2],
-    })
-  }
-
-  all
-}
 
 fn matches(methods: [Method], cells: [Cell]) -> List<Conventions> {
   matching(try_all(methods, cells), cells).map(trial => trial.conventions)
