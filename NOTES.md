@@ -1,6 +1,10 @@
 # Notes
 
 ## Open questions about the spec
+- **What if the old module misread its input?** Rules 5 and 6 disagree there. It reads `1_0` as 10,
+  and a byte-order mark as part of a query's id, so tracing its table would mean misreading the
+  files too. Here rule 6 wins, and the files are refused. A mark at the very start of a file is
+  ignored instead, and if the table then isn't reproduced, a warning names the mark.
 - **Which way does an exact half round?** The spec doesn't say, and an evaluator that adds floats
   may print 0.125 as 0.12 or as 0.13. So a score that's exactly halfway reproduces either
   neighbor, and the report says when a match depends on that. Nothing further away counts.

@@ -53,14 +53,16 @@ const usual_metrics: List<Metric> = [
   :average_precision,
 ]
 
-// Some editors begin a file with a byte-order mark, which would become part of its first word.
+// Some editors begin a file with this, and it would become part of the first word.
+const byte_order_mark = "\u{feff}"
+
 fn read_input(path: Path) -> Text {
-  text = io.read_text(path) catch e { fail BadInput { message: "{e}" } }
-  text.trim_prefix("\u{feff}")
+  io.read_text(path) catch e { fail BadInput { message: "{e}" } }
 }
 
-fn load_experiment(rankings: Path, answers: Path) -> Experiment {
-  loaded = experiment.load(read_input(rankings), read_input(answers))
+fn load_experiment(rankings: Str, answers: Str) -> Experiment {
+  loaded =
+    experiment.load(rankings.trim_prefix(byte_order_mark), answers.trim_prefix(byte_order_mark))
   if loaded.unjudged_queries.first() is some(id) {
     count = loaded.unjudged_queries.size.with_noun("query", "queries")
     io.print_error("rescore: left out {count} that the answers don't mention, starting with {id}")
@@ -81,11 +83,24 @@ fn run_explain(rankings: Path, answers: Path, table: Path) -> u8 {
   }
 
   table_text = read_input(table)
-  loaded = load_experiment(rankings, answers)
+  rankings_text = read_input(rankings)
+  answers_text = read_input(answers)
+  loaded = load_experiment(rankings_text, answers_text)
   cells = published.read_table(table_text, loaded.methods.map(method => method.name))
   explanation = Explanation(loaded.methods, cells)
   io.write_stdout(explanation.text())
-  if explanation.is_reproduced() { 0 } else { 1 }
+  if explanation.is_reproduced() { return 0 }
+
+  warn_of_mark(:rankings, rankings_text)
+  warn_of_mark(:answers, answers_text)
+  1
+}
+
+// The old module keeps the mark, so it may have printed a table that no combination reproduces.
+fn warn_of_mark(source: screen.Source, text: Str) {
+  if not text.starts_with(byte_order_mark) { return }
+  effect = "the old module reads as part of a query's id"
+  io.print_error("rescore: the {source.name} begin with a byte-order mark, which {effect}")
 }
 
 fn run_score(rankings: Path, answers: Path, options: Scoring) -> u8 {
@@ -100,7 +115,7 @@ fn run_score(rankings: Path, answers: Path, options: Scoring) -> u8 {
     averaging: options.averaging,
   }
 
-  loaded = load_experiment(rankings, answers)
+  loaded = load_experiment(read_input(rankings), read_input(answers))
   io.write_stdout(report.score_table(loaded, metrics, conventions, Style {
     places: options.places,
   }))

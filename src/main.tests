@@ -138,6 +138,26 @@ test "one wrong digit is enough to fail" with scenarios {
   })
 }
 
+test "a file's own byte-order mark is ignored, and is named if the old module tripped on it"
+    with scenarios {
+  (name, contents) = each(("rankings", rankings), ("answers", answers))
+  with_example(() => {
+    unmarked = run_command("explain rankings answers table")
+    write_file(name, concat(["\u{feff}", contents]))
+    write_file("table", concat(["\u{feff}\n", table]))
+    expect run_command("explain rankings answers table") == unmarked
+
+    [ranked, judged] = ["rankings", "answers"].filter_map(file => scenarios.read_file(file))
+      else panic("both files exist")
+    write_file("table", Lab.old_table(ranked, judged))
+    result = run_command("explain rankings answers table")
+    expect result.exit_code == 1
+    expect result.stderr
+      == "rescore: the {name} begin with a byte-order mark, "
+        + "which the old module reads as part of a query's id\n"
+  })
+}
+
 test "explain reads what score prints" with scenarios {
   with_example(() => {
     write_file("scored", run_command("score rankings answers --ties document-id").stdout)
