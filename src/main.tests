@@ -55,6 +55,24 @@ test "a query that wasn't judged is left out, with a warning" with scenarios {
   })
 }
 
+test "a score with nothing to divide by prints as a dash" with scenarios {
+  with_example(() => {
+    write_file("few", "q Q0 a 1 1 m\n")
+    write_file("wrong", "q 0 a 0\n")
+    expect run_command("score few wrong -m MAP -m MRR --averaging pooled")
+      == CommandResult { stdout: "method  MAP  MRR\nm       -    0.000\n" }
+  })
+}
+
+test "lost output isn't taken for success, or for a table that isn't reproduced" with scenarios {
+  with_example(() => {
+    command = each("score rankings answers", "explain rankings answers table")
+    process = scenarios.start_command(command, has_piped_output: true)
+    process.close_output()
+    expect process.wait_for_exit(60s) == 3
+  })
+}
+
 test "score refuses bad input" with scenarios {
   with_example(() => {
     expect run_command("score x answers") == refused(`"x": no such file or folder`)
