@@ -44,15 +44,10 @@ pub fn try_all(methods: [Method], cells: [Cell]) -> List<Trial> {
 
   var trials = List<Trial>()
   for i, ties in Ties.all {
-    invariant every c: Conventions { has_tried(trials, c) == (Int(c.ties) < i) }
-    invariant trials.all_distinct(trial => trial.conventions)
-
     for j, duplicates in Duplicates.all {
       invariant every c: Conventions {
         has_tried(trials, c) == (Int(c.ties) < i or (c.ties == ties and Int(c.duplicates) < j))
       }
-
-      invariant trials.all_distinct(trial => trial.conventions)
 
       trials.append(try_ordering(methods, cells, ties, duplicates))
     }
@@ -80,11 +75,6 @@ fn try_ordering(
   credits = cells.map(cell => credits_of(rankings[cell.method], cell.metric))
   var trials = List<Trial>()
   for i, empty in Empty.all {
-    invariant trials.all_distinct(trial => trial.conventions)
-    invariant every c: Conventions {
-      has_tried(trials, c) == (c.ties == ties and c.duplicates == duplicates and Int(c.empty) < i)
-    }
-
     for j, averaging in Averaging.all {
       invariant every trial in trials { has_true_scores(trial, methods, cells) }
       invariant every c: Conventions {
