@@ -1,9 +1,10 @@
-// The report of the explain command.
+// What the explain command finds, and then the report that puts it in words.
 import unicode
 import ./conventions { Conventions, corrected, is_quirk_of }
 import ./experiment { Method }
 import ./fraction { Fraction }
 import ./metric { Metric }
+import ./printed { gap }
 import ./published { Cell }
 import ./report { shown }
 import ./search {
@@ -14,6 +15,7 @@ import ./winners { verdict, winners, wins }
 pub type Explanation { methods: [Method], cells: [Cell], trials: List<Trial>, matches: List<Trial> }
   claim every conventions: Conventions { has_tried(@trials, conventions) }
   claim every trial in @trials { has_true_scores(trial, @methods, @cells) }
+  claim every trial in @matches { @trials.has(trial) }
 
   // Every combination that reproduces the table is a match, once, and no other is.
   claim @matches.all_distinct(trial => trial.conventions)
@@ -49,7 +51,11 @@ fn Explanation.closest(self) -> List<Trial> {
   @trials.filter(trial => trial.misses(@cells).size == fewest)
 }
 
-fn published_score(cell: Cell) -> Fraction? { cell.printed.value() }
+fn published_score(cell: Cell) -> Fraction? {
+  claim result is some(value) and gap(cell.printed, value) == 0
+
+  cell.printed.value()
+}
 
 fn Explanation.published_winners(self, metric: Metric) -> List<Size> {
   claim every method: Size {
