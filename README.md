@@ -50,6 +50,9 @@ All three are UTF-8, with spaces or tabs between the fields. The first two are T
 | Answers | `QUERY 0 DOCUMENT GRADE` | A grade above 0 is correct. A document that isn't listed is wrong. |
 | Table | `method P@5 MAP`, and then rows like `bm25 0.475 51.1%` | `-` is a score that wasn't reported. |
 
+A line that the old module would misread is refused: one with a number like `1_0`, a `#` comment, or
+an invisible character, such as the byte-order mark that's left where two files were joined.
+
 ## Metrics and conventions
 For each query, a metric is the credit that was earned over the credit that was possible.
 
@@ -77,22 +80,41 @@ The corrected conventions are in bold, and are the defaults.
 | | pooled | all that was earned over all that was possible, which only changes R@k and MAP |
 
 ## What's proved, and what's tested
-The proofs are about runs that finish. They don't rule out a crash.
+The proofs are about runs that finish, and don't rule out a crash. They start from the joined results
+and the table's cells, and stop before the findings are turned into text.
 
 - **Digits.** A score counts as reproduced exactly when it's within half a step of the last printed
   digit. An exact half fits both neighbors (see NOTES.md), and any other score fits only one.
-- **Matches.** Every combination is tried, on the scores that `score` works out for it, and the
-  matches are exactly the combinations that reproduce every score of the table.
+- **Matches.** The matches are exactly the combinations whose scores reproduce the whole table, each
+  once. If `explain` gets as far as printing its report, it returns 0 exactly when there's one.
+- **Near misses.** The closest combinations are exactly those that miss the fewest scores, and a
+  combination's misses are exactly the scores that it doesn't reproduce.
 - **Ties.** Under the corrected conventions, no reordering of a query's joined results, tied or not,
-  changes any score.
-- **Winners.** Of the scores that are compared, the winners are exactly those that none exceeds.
-  Picking those scores from the table is only tested.
+  changes any score. That reordering a file's lines only reorders those results is just tested.
+- **Winners.** Of the methods that the table reports for a metric, the winners are exactly those
+  whose score none exceeds, whether by the printed numbers or under any combination. Someone wins
+  unless nobody has a score. Two sets of winners are called the same exactly when they are, and
+  otherwise the winner "changes" exactly when they have no method in common.
+- **Quirks.** A quirk is blamed for a metric exactly when a match has it, and it gives other winners
+  with everything else corrected.
+- **Input.** No text reaches the old join unless it has passed the screen for lines that the join
+  would misread. What that screen refuses is only tested.
 
-The rest is only tested:
+The rest is only tested. A drawn experiment has two to four methods and up to four queries, with
+ties, repeats, empty queries, and ids such as `d9` and `d10`.
 
-- The metrics' formulas and the switches' meanings, against a plain model that lists every order of
-  each tie. Renaming documents or repeating results changes no corrected score.
-- That a table which the old module printed is traced to its shortcuts, on generated experiments
-  and on one of a million lines.
-- The Python join, reading the table, refusing bad input, and printing the report. Each run checks
-  that what Python returns has the right types, and that no score is NaN.
+- **The join, the metrics' formulas and the switches' meanings,** against a plain join and a model
+  that lists the orders of each tie, for up to 12 results a query. Renaming documents or repeating
+  results changes no corrected score.
+- **Reading the table and printing the report.** Every word that `explain` prints, and its exit
+  code, is compared with a plain model's, on drawn tables with gaps and typos.
+- **Shuffling the lines of the files** changes no corrected score or winner in either command, for
+  up to 40 results a query. `score` is also tried on a million lines.
+- **A table that the old module printed is traced to its shortcuts,** for up to 40 results a query,
+  and on a million lines. That leaves out files which the module misread (see NOTES.md). It also
+  adds floats, so a score within a float's error of a half, and not on it, could be printed wrongly.
+- **Refusing bad input,** by examples. Some 22,000 spellings of a score or a grade are also compared
+  with a second parser.
+
+Each run checks that what Python returns has the right types, that no score is NaN, and that the
+divisions which should be exact leave no remainder.
