@@ -86,7 +86,7 @@ and the table's cells, and stop before the findings are turned into text.
 - **Digits.** A score counts as reproduced exactly when it's within half a step of the last printed
   digit. An exact half fits both neighbors (see NOTES.md), and any other score fits only one.
 - **Matches.** The matches are exactly the combinations whose scores reproduce the whole table, each
-  once. If `explain` gets as far as printing its report, it returns 0 exactly when there's one.
+  once. When `explain` has printed its whole report, it returns 0 exactly when there's one.
 - **Near misses.** The closest combinations are exactly those that miss the fewest scores, and a
   combination's misses are exactly the scores that it doesn't reproduce.
 - **Ties.** Under the corrected conventions, no reordering of a query's joined results, tied or not,
@@ -105,7 +105,7 @@ ties, repeats, empty queries, and ids such as `d9` and `d10`.
 
 - **The join, the metrics' formulas and the switches' meanings,** against a plain join and a model
   that lists the orders of each tie, for up to 12 results a query. Renaming documents or repeating
-  results changes no corrected score.
+  results changes no corrected score, for up to five.
 - **Reading the table and printing the report.** Every word that `explain` prints, and its exit
   code, is compared with a plain model's, on drawn tables with gaps and typos.
 - **Shuffling the lines of the files** changes no corrected score or winner in either command, for
