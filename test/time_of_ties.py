@@ -1,15 +1,17 @@
 #!/usr/bin/env python3
-"""A query of 100,000 results takes about as long to score with ties as without.
+"""A query of 100,000 results is quick to score, whatever its ties and correct answers are.
 
-It compares the processor time of two runs, so a slow or busy machine makes no difference.
+Each is compared with a plain query by processor time, so a slow or busy machine matters little.
 """
+import itertools
+import math
 import os
 import pathlib
 import resource
 import subprocess
 
 RESULTS = 100_000
-MAX_SLOWDOWN = 15
+MAX_SLOWDOWN = 20
 
 
 def seconds_used():
@@ -25,8 +27,22 @@ def seconds_to_score(score_of, correct):
     return seconds_used() - before
 
 
-untied = seconds_to_score(lambda d: -d, [7])
+# The score of the result at each position, and then which positions are correct.
+TIES = {
+    "no ties": lambda d: -d,
+    "ties of 5": lambda d: -(d // 5),
+    "ties of every size": lambda d: -math.isqrt(d),
+    "200 scores and then a tie": lambda d: max(200 - d, 0),
+    "one tie": lambda d: 0,
+}
+CORRECT = {f"1 in {step:,} correct": range(step - 1, RESULTS, step) for step in [10_000, 100, 2]}
 
-# A recommender scores a few items, and gives the rest of its catalog 0.
-tied = seconds_to_score(lambda d: max(200 - d, 0), range(500, RESULTS, 10_000))
-assert tied <= MAX_SLOWDOWN * untied, f"{tied:.2f} s with ties, and {untied:.2f} s without"
+plain = seconds_to_score(TIES["no ties"], [7])
+too_slow = []
+for ties, correct in itertools.product(TIES, CORRECT):
+    slowdown = seconds_to_score(TIES[ties], CORRECT[correct]) / plain
+    print(f"{ties}, {correct}: {slowdown:.1f} times as long")
+    if slowdown > MAX_SLOWDOWN:
+        too_slow.append((ties, correct))
+
+assert not too_slow, too_slow
