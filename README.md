@@ -38,8 +38,8 @@ To see the scores under one combination:
     tmp/rescore score example/rankings.txt example/answers.txt --ties best-case -m P@3 -m MAP --places 4
 
 The exit code is 0 for success, 1 if the table isn't reproduced, 2 for bad input, and 3 if the
-output couldn't be written. `explain` takes about 6 seconds and 450 MB for a million ranked lines.
-The time for one tie grows with the square of its size, to about 40 seconds for 100,000 results.
+output couldn't be written. `explain` takes about 450 MB and 6 to 20 seconds for a million ranked
+lines, in queries of up to 100,000 results. One tie of a million results takes minutes.
 
 ## The files
 All three are UTF-8, with spaces or tabs between the fields. The first two are TREC's formats.

@@ -37,6 +37,32 @@ pub fn Fraction.compare(self, other: Fraction) -> Int {
   @top.mul(other.bottom).compare(other.top.mul(@bottom))
 }
 
+// A running total of many fractions. A total's denominator grows with each new one that it meets,
+// which makes adding to it slow. So this adds the terms in pairs, then pairs of pairs, and so on,
+// and few of the additions are of large numbers.
+pub type Sum { parts: List<Part> }
+
+// The total of some neighboring terms. Each part has more of them than the next.
+data Part { term_count: Int, total: Fraction }
+
+pub fn Sum.new() -> Sum { Sum { parts: [] } }
+
+pub fn Sum.add(edit self, take term: Fraction) {
+  var part = Part { term_count: 1, total: term }
+  while @parts.last() is some(last) and last.term_count == part.term_count {
+    part = Part { term_count: 2 * part.term_count, total: last.total.plus(part.total) }
+    _ = @parts.pop()
+  }
+
+  @parts.push(part)
+}
+
+pub fn Sum.total(self) -> Fraction {
+  var total = Fraction.zero()
+  for part in reverse @parts { total = total.plus(part.total) }
+  total
+}
+
 pub fn exact_quotient(multiple: Nat, divisor: Nat) -> Nat {
   claim result.value() * divisor.value() == multiple.value()
 

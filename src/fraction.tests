@@ -14,3 +14,20 @@ test "a sum stays exact when its denominator outgrows an Int" {
   expect sum.compare(Fraction(199, 200)) == 0
   expect 64 < sum.bottom.bit_length() < 320
 }
+
+test "a Sum is the total of its terms, after each one" (terms: List<(u8, Bottom)>) {
+  var sum = Sum(), plain = Fraction.zero()
+  expect sum.total().compare(plain) == 0
+  for (top, bottom) in terms {
+    sum.add(Fraction(top, bottom))
+    plain = plain.plus(Fraction(top, bottom))
+    expect sum.total().compare(plain) == 0
+  }
+}
+
+test "a Sum of thousands of terms is exact" {
+  count = each(1_023, 1_024, 1_025, 5_000)
+  var sum = Sum()
+  for n in 1..=count { sum.add(Fraction(1, n * (n + 1))) }
+  expect sum.total().compare(Fraction(count, count + 1)) == 0
+}

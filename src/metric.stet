@@ -1,6 +1,6 @@
 // The metrics for one query. Each gives its mean over every order of the ranking's groups, by a
 // formula, so a large tie needs no list of its orders.
-import ./fraction { Fraction, exact_quotient, nat }
+import ./fraction { Fraction, Sum, exact_quotient, nat }
 import ./ranking { Group, Ranking }
 
 pub type Cutoff = Int where it >= 1
@@ -63,31 +63,31 @@ fn correct_within(groups: [Group], cutoff: Cutoff) -> Fraction {
 fn reciprocal_rank(groups: [Group]) -> Fraction {
   group = groups.first() else return Fraction.zero()
   others = group.correct - 1
-  var sum = Fraction.zero(), ways = nat(1), all_ways = nat(0)
+  var sum = Sum(), ways = nat(1), all_ways = nat(0)
   for behind in others..group.size {
-    sum = sum.plus(Fraction { top: copy ways, bottom: nat(group.above + group.size - behind) })
+    sum.add(Fraction { top: copy ways, bottom: nat(group.above + group.size - behind) })
     all_ways = all_ways.add(ways)
     ways = exact_quotient(ways.mul(nat(behind + 1)), nat(behind + 1 - others))
   }
 
-  sum.times(Fraction { top: nat(1), bottom: all_ways })
+  sum.total().times(Fraction { top: nat(1), bottom: all_ways })
 }
 
 // Adds up the precision at each correct result. Given that one place in a group holds a correct
 // result, each place ahead of it there holds one of the others with the same chance.
 fn precision_sum(groups: [Group]) -> Fraction {
-  var sum = Fraction.zero(), found = 0
+  var sum = Sum(), found = 0
   for group in groups {
     other_places = max(group.size - 1, 1)  // A lone result has none, and nothing is ahead of it.
-    var precisions = Fraction.zero()
+    var precisions = Sum()
     for ahead in 0..group.size {
       correct_so_far = (found + 1) * other_places + ahead * (group.correct - 1)
-      precisions = precisions.plus(Fraction(correct_so_far, group.above + ahead + 1))
+      precisions.add(Fraction(correct_so_far, group.above + ahead + 1))
     }
 
-    sum = sum.plus(precisions.times(Fraction(group.correct, group.size * other_places)))
+    sum.add(precisions.total().times(Fraction(group.correct, group.size * other_places)))
     found += group.correct
   }
 
-  sum
+  sum.total()
 }
