@@ -62,6 +62,12 @@ test "a character that can't be seen is refused, wherever it is in a line" {
   }
 }
 
+test "an id isn't taken for another that looks just like it" {
+  (char, code) = each(("\u{fe0f}", "FE0F"), ("\u{3164}", "3164"), ("\u{200d}", "200D"))
+  expect refusal("q Q0 d1 1 1 m", "q 0 d1{char} 1")
+    == "answers, line 1: there's an invisible character, U+{code}"
+}
+
 test "a comment isn't taken for a query" {
   expect refusal("q Q0 a 1 1 m", each("# qrels version 2", " #q 0 b 1", "#") + "\nq 0 a 1")
     == "answers, line 1: a line can't begin with #"
