@@ -28,8 +28,9 @@
 - Answers that mark one document both right and wrong for a query are refused.
 - A saved score or grade is written in the digits 0 to 9 with no separators, so `1_0` is refused.
 - A file may begin with one byte-order mark. Rankings or answers with another are refused, and so
-  are those with a control character, an unusual space or an invisible formatting character. The
-  two zero-width joiners are allowed, since some scripts spell with them.
+  are those with a control character, an unusual space or an invisible character. Zero-width joiners
+  and invisible marks, such as variation selectors, are allowed in an id that has a visible
+  character outside ASCII, since some scripts spell with them.
 - There are no comments. A line of rankings or answers that begins with `#` is refused.
 - Saved scores tie when they're the same 64-bit float. An infinite score is allowed, and NaN isn't.
   One that's too large for a float, such as `1e999`, is infinite.

@@ -30,17 +30,30 @@ fn first_hidden(line: Str) -> Char? {
     if is_hidden(char) { return char }
   }
 
-  none
+  if line.is_ascii() { return none }
+  line.words().filter_map(word => stray_modifier(word)).first()
 }
 
 // The join would either split a line at such a character, or make it part of an id that looks just
 // like another.
 fn is_hidden(char: Char) -> Bool {
-  match char {
-    '\t' | ' '..='~' => false
-    '\u{200c}' | '\u{200d}' => false  // Persian and other scripts spell words with these joiners.
-    else => char.is_space() or unicode.category(char) is :control | :format
-  }
+  if char is '\t' | ' '..='~' or is_modifier(char) { return false }
+  char.is_space()
+    or unicode.category(char) is :control | :format
+    or unicode.is_default_ignorable(char)
+}
+
+// A joiner or an invisible mark, such as a variation selector. Persian, emoji and other scripts are
+// spelled with these.
+fn is_modifier(char: Char) -> Bool {
+  char is '\u{200c}' | '\u{200d}'
+    or (unicode.is_default_ignorable(char) and unicode.category(char) is :nonspacing_mark)
+}
+
+// In a word that's otherwise ASCII, a modifier spells nothing.
+fn stray_modifier(word: Str) -> Char? {
+  others = word.char_list().filter(char => Int(char) > 0x7f)
+  if others.all(char => is_modifier(char)) { others.first() } else { none }
 }
 
 fn hidden_problem(char: Char) -> Text {
