@@ -176,6 +176,15 @@ test "a file's own byte-order mark is ignored, and is named if the old module tr
   })
 }
 
+test "lines may end in a lone CR, as they may for the old module" with scenarios {
+  (name, contents) = each(("rankings", rankings), ("answers", answers), ("table", table))
+  with_example(() => {
+    usual = run_command("explain rankings answers table")
+    write_file(name, contents.replace("\n", "\r"))
+    expect run_command("explain rankings answers table") == usual
+  })
+}
+
 test "explain reads what score prints" with scenarios {
   with_example(() => {
     write_file("scored", run_command("score rankings answers --ties document-id").stdout)
