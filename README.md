@@ -42,7 +42,8 @@ output couldn't be written. `explain` takes about 450 MB and 6 to 20 seconds for
 lines, in queries of up to 100,000 results. One tie of a million results takes minutes.
 
 ## The files
-All three are UTF-8, with spaces or tabs between the fields. The first two are TREC's formats.
+All three are UTF-8, with spaces or tabs between the fields, and lines that end in LF, CR LF or CR.
+The first two are TREC's formats.
 
 | File | Each line | |
 |-|-|-|

@@ -56,8 +56,10 @@ const usual_metrics: List<Metric> = [
 // Some editors begin a file with this, and it would become part of the first word.
 const byte_order_mark = "\u{feff}"
 
+// The old module opens its files as Python's text, where CR LF and a lone CR both become LF.
 fn read_input(path: Path) -> Text {
-  io.read_text(path) catch e { fail BadInput { message: "{e}" } }
+  text = io.read_text(path) catch e { fail BadInput { message: "{e}" } }
+  text.replace("\r\n", "\n").replace("\r", "\n")
 }
 
 fn load_experiment(rankings: Str, answers: Str) -> Experiment {

@@ -185,6 +185,15 @@ test "lines may end in a lone CR, as they may for the old module" with scenarios
   })
 }
 
+test "each kind of line ending counts as one line in a message" with scenarios {
+  end = each("\n", "\r\n", "\r")
+  with_example(() => {
+    write_file("bad", "q 0 a 1{end}{end}q 0 b{end}")
+    expect run_command("score rankings bad")
+      == refused("answers, line 3: expected QUERY 0 DOCUMENT GRADE")
+  })
+}
+
 test "explain reads what score prints" with scenarios {
   with_example(() => {
     write_file("scored", run_command("score rankings answers --ties document-id").stdout)
