@@ -206,6 +206,13 @@ test "explain reads what score prints" with scenarios {
   })
 }
 
+test "explain reads the most places that score prints" with scenarios {
+  with_example(() => {
+    write_file("scored", run_command("score rankings answers -m MAP --places 5000").stdout)
+    expect run_command("explain rankings answers scored").exit_code == 0
+  })
+}
+
 test "explain refuses a bad table" with scenarios {
   with_example(() => {
     write_file("other", "method MAP\nbert 0.5\n")
