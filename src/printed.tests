@@ -37,6 +37,11 @@ test "a score reads back as it was printed" (digits: u32, is_percent: Bool) {
   expect Printed.read(printed.text()) == printed
 }
 
+test "any score reads back in any style" (top: u32, style: Style) {
+  printed = style.round(Fraction(top, 7))
+  expect Printed.read(printed.text()) == printed
+}
+
 expect Style { places: 2 }.round(Fraction(1, 8)).text() == "0.13"
 expect Style { places: 3 }.round(Fraction(1, 300)).text() == "0.003"
 expect Style { places: 0, is_percent: true }.round(Fraction(2, 3)).text() == "67%"
