@@ -35,7 +35,8 @@
 - Saved scores tie when they're the same 64-bit float. An infinite score is allowed, and NaN isn't.
   One that's too large for a float, such as `1e999`, is infinite.
 - Neither file's second field is looked at, and nor is the first word of a table's header.
-- A table's score has at most 5,000 digits. It's a percentage only if it ends in `%`.
+- A table's score has at most 5,000 digits on each side of its point. It's a percentage only if it
+  ends in `%`.
 - A table is compared with exact scores, so one that prints a float's noise, at some 16 digits,
   won't be reproduced.
 - Where the conventions leave nothing to divide by, there's no score. It prints as `-`, and

@@ -21,8 +21,9 @@ pub fn Printed.read(text: Str) -> Printed? {
   (whole, after_point) = number.cut('.')
   if after_point == "" { return none }
   decimals = after_point else ""
-  digits = try Nat.parse_decimal("{whole}{decimals}")
-  Printed { digits, style: Style { places: decimals.size, is_percent: text.ends_with("%") } }
+  places = try Places.of(decimals.size)
+  digits = try Nat.parse_decimal("{whole}{decimals}", max_digits: big.max_decimal_digits + places)
+  Printed { digits, style: Style { places, is_percent: text.ends_with("%") } }
 }
 
 pub fn Printed.text(self) -> Text {

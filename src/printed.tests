@@ -45,3 +45,9 @@ test "any score reads back in any style" (top: u32, style: Style) {
 expect Style { places: 2 }.round(Fraction(1, 8)).text() == "0.13"
 expect Style { places: 3 }.round(Fraction(1, 300)).text() == "0.003"
 expect Style { places: 0, is_percent: true }.round(Fraction(2, 3)).text() == "67%"
+
+test "more than 5,000 digits on either side of the point are refused" {
+  most = "1".repeat(5_000)
+  expect Printed.read("{most}.{most}") is not none
+  expect Printed.read(each("{most}1", "{most}1.5", ".{most}1", "0.{most}1")) is none
+}
