@@ -55,6 +55,14 @@ test "a query that wasn't judged is left out, with a warning" with scenarios {
   })
 }
 
+test "the warning counts each query that was left out once" with scenarios {
+  with_example(() => {
+    write_file("few", "q98 Q0 a 1 1 m\nq99 Q0 a 1 1 m\nq99 Q0 a 1 1 n\n")
+    expect run_command("score few answers").stderr
+      == "rescore: left out 2 queries that the answers don't mention, starting with q98\n"
+  })
+}
+
 test "a score with nothing to divide by prints as a dash" with scenarios {
   with_example(() => {
     write_file("few", "q Q0 a 1 1 m\n")
@@ -156,6 +164,17 @@ test "one wrong digit is enough to fail" with scenarios {
   })
 }
 
+test "a table of percentages is traced, and corrected in percentages" with scenarios {
+  with_example(() => {
+    write_file("table", "method MAP\nbm25 51.1%\nfusion 57.3%\nvotes 0.552\n")
+    result = run_command("explain rankings answers table")
+    lines = plain_lines(result.stdout)
+    expect result.exit_code == 0 and lines.has("best-case skip-no-results keep-all pooled")
+    expect lines.has("bm25 MAP 51.1% 53.1%") and lines.has("votes MAP 0.552 0.447")
+    expect lines.has("MAP fusion bm25 changes")
+  })
+}
+
 test "a file's own byte-order mark is ignored, and is named if the old module tripped on it"
     with scenarios {
   (name, contents) = each(("rankings", rankings), ("answers", answers))
@@ -242,6 +261,24 @@ test "the old module's table of several methods is traced to its shortcuts" (see
     expect result.exit_code == 0 and result.stderr == ""
     expect plain_lines(result.stdout)
       .any(line => line.starts_with("best-case skip-no-results keep-all pooled"))
+  })
+}
+
+test "score prints the plain model's scores under any switches" (seed: u64) with scenarios {
+  var rng = random.new(seed)
+  drawn = Study.draw(edit rng, 7)
+  chosen = every_combination()[rng.below(120)]
+  switches = "--ties {chosen.ties.name} --empty {chosen.empty.name} "
+    + "--duplicates {chosen.duplicates.name} --averaging {chosen.averaging.name}"
+  rows = drawn.methods().map(method => {
+    (top, bottom) = model_score(method.queries, :average_precision, chosen)
+    "{method.name} {two_places(hundredths_of(top, bottom))}"
+  })
+
+  with_example(() => {
+    write_study(drawn)
+    result = run_command("score rankings answers -m MAP --places 2 {switches.replace("_", "-")}")
+    expect plain_lines(result.stdout) == ["method MAP"] + rows
   })
 }
 
