@@ -5,6 +5,19 @@
   and a byte-order mark as part of a query's id, so tracing its table would mean misreading the
   files too. Here rule 6 wins, and the files are refused. A mark at the very start of a file is
   ignored instead, and if the table then isn't reproduced, a warning names the mark.
+- **Should RANK be checked?** It's ignored, as it is in the old module. So a file whose RANK and
+  SCORE are swapped, or whose scores are distances, is ranked backward with no warning. A warning
+  could name a RANK that isn't a whole number, or that runs against the scores. Refusing such files
+  would break rule 5 for those whose RANK is merely stale.
+- **Should scores that a float can't tell apart be refused?** They tie, with no warning, as they do
+  in the old module. `1e999` and `2e999` are both infinite, and `1e-400` and `2e-400` are both 0.
+  Refusing them would follow rule 6, and leave their table untraced.
+- **Should there be a warning when a method finds no judged document?** Ids are compared byte for
+  byte, so `é` as one character isn't `e` with an accent. Ids that are spelled differently in the
+  two files just score 0, and so do answers with the document in the second field.
+- **What if the old module rounded wrongly?** It adds floats, so it may print 0.004 for a score of
+  0.0045 and a tiny bit, such as 1e-22. Rules 1 and 5 disagree there. Rule 1 wins, and the report
+  lists the old module's shortcuts as a near miss.
 - **Which way does an exact half round?** The spec doesn't say, and an evaluator that adds floats
   may print 0.125 as 0.12 or as 0.13. So a score that's exactly halfway reproduces either
   neighbor, and the report says when a match depends on that. Nothing further away counts.
@@ -32,8 +45,8 @@
   and invisible marks, such as variation selectors, are allowed in an id that has a visible
   character outside ASCII, since some scripts spell with them.
 - There are no comments. A line of rankings or answers that begins with `#` is refused.
-- Saved scores tie when they're the same 64-bit float. An infinite score is allowed, and NaN isn't.
-  One that's too large for a float, such as `1e999`, is infinite.
+- Saved scores tie when they're the same 64-bit float. An infinite score is allowed. NaN isn't,
+  except in a query that's left out because the answers don't mention it.
 - Neither file's second field is looked at, and nor is the first word of a table's header.
 - A table's score has at most 5,000 digits on each side of its point. It's a percentage only if it
   ends in `%`.

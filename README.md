@@ -39,7 +39,8 @@ To see the scores under one combination:
 
 The exit code is 0 for success, 1 if the table isn't reproduced, 2 for bad input, and 3 if the
 output couldn't be written. `explain` takes about 450 MB and 6 to 20 seconds for a million ranked
-lines, in queries of up to 100,000 results. One tie of a million results takes minutes.
+lines, in queries of up to 100,000 results. One tie of a million results takes half a minute, and
+several times that if half of them are correct.
 
 ## The files
 All three are UTF-8, with spaces or tabs between the fields, and lines that end in LF, CR LF or CR.
@@ -82,7 +83,8 @@ The corrected conventions are in bold, and are the defaults.
 
 ## What's proved, and what's tested
 The proofs are about runs that finish, and don't rule out a crash. They start from the joined results
-and the table's cells, and stop before the findings are turned into text.
+and the table's cells, and stop before the findings are turned into text. They take each score as the
+program computes it. That it's the right score for its metric and conventions is only tested.
 
 - **Digits.** A score counts as reproduced exactly when it's within half a step of the last printed
   digit. An exact half fits both neighbors (see NOTES.md), and any other score fits only one.
@@ -106,16 +108,17 @@ ties, repeats, empty queries, and ids such as `d9` and `d10`.
 
 - **The join, the metrics' formulas and the switches' meanings,** against a plain join and a model
   that lists the orders of each tie, for up to 12 results a query. Renaming documents or repeating
-  results changes no corrected score, for up to five.
+  results changes no corrected score, for up to five. `score` is also run with drawn switches.
 - **Reading the table and printing the report.** Every word that `explain` prints, and its exit
   code, is compared with a plain model's, on drawn tables with gaps and typos.
 - **Shuffling the lines of the files** changes no corrected score or winner in either command, for
   up to 40 results a query. `score` is also tried on a million lines.
 - **A table that the old module printed is traced to its shortcuts,** for up to 40 results a query,
-  and on a million lines. That leaves out files which the module misread (see NOTES.md). It also
-  adds floats, so a score within a float's error of a half, and not on it, could be printed wrongly.
+  on a million lines, and with any line endings. That leaves out files which `rescore` refuses, and
+  tables which the module got wrong by misreading a file or by a float's error (see NOTES.md).
 - **Refusing bad input,** by examples. Some 22,000 spellings of a score or a grade are also compared
-  with a second parser.
+  with a second parser, and every character that Unicode calls invisible is tried in an id.
+- **Ties don't make scoring much slower,** on fifteen shapes of query with 100,000 results.
 
-Each run checks that what Python returns has the right types, that no score is NaN, and that the
-divisions which should be exact leave no remainder.
+Each run checks that what Python returns has the right types, that no judged query has a score
+of NaN, and that the divisions which should be exact leave no remainder.
