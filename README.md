@@ -118,7 +118,8 @@ ties, repeats, empty queries, and ids such as `d9` and `d10`.
   tables which the module got wrong by misreading a file or by a float's error (see NOTES.md).
 - **Refusing bad input,** by examples. Some 22,000 spellings of a score or a grade are also compared
   with a second parser, and every character that Unicode calls invisible is tried in an id.
-- **Ties don't make scoring much slower,** on fifteen shapes of query with 100,000 results.
+- **Time.** Fifteen shapes of query, each with 100,000 results, take at most 20 times as long to
+  score as a plain one.
 
 Each run checks that what Python returns has the right types, that no judged query has a score
 of NaN, and that the divisions which should be exact leave no remainder.
