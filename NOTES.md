@@ -1,29 +1,13 @@
 # Notes
 
 ## Open questions about the spec
-- **What if the old module misread its input?** Rules 5 and 6 disagree there. It reads `1_0` as 10,
-  and a byte-order mark as part of a query's id, so tracing its table would mean misreading the
-  files too. Here rule 6 wins, and the files are refused. A mark at the very start of a file is
-  ignored instead, and if the table then isn't reproduced, a warning names the mark.
 - **Should RANK be checked?** It's ignored, as it is in the old module. So a file whose RANK and
   SCORE are swapped, or whose scores are distances, is ranked backward with no warning. A warning
   could name a RANK that isn't a whole number, or that runs against the scores. Refusing such files
   would break rule 5 for those whose RANK is merely stale.
-- **Should scores that a float can't tell apart be refused?** They tie, with no warning, as they do
-  in the old module. `1e999` and `2e999` are both infinite, and `1e-400` and `2e-400` are both 0.
-  Refusing them would follow rule 6, and leave their table untraced.
 - **Should there be a warning when a method finds no judged document?** Ids are compared byte for
   byte, so `é` as one character isn't `e` with an accent. Ids that are spelled differently in the
   two files just score 0, and so do answers with the document in the second field.
-- **What if the old module rounded wrongly?** It adds floats, so it may print 0.004 for a score of
-  0.0045 and a tiny bit, such as 1e-22. Rules 1 and 5 disagree there. Rule 1 wins, and the report
-  lists the old module's shortcuts as a near miss.
-- **Which way does an exact half round?** The spec doesn't say, and an evaluator that adds floats
-  may print 0.125 as 0.12 or as 0.13. So a score that's exactly halfway reproduces either
-  neighbor, and the report says when a match depends on that. Nothing further away counts.
-- **Which conventions are the corrected ones?** The spec only says that they ignore the order of
-  ties. Here a tie scores the mean of all its orders, an empty query scores 0, a repeated document
-  keeps only its best score, and every query has the same weight.
 - **Which ranking metrics?** Precision and recall at a cutoff, MRR and MAP. nDCG is left out: its
   logarithms aren't fractions, so its digits couldn't be decided exactly as the others are.
 
@@ -32,21 +16,29 @@
 2. Every combination of conventions that reproduces the whole table is listed, and no other is.
 3. Under the corrected conventions, reordering tied results never changes a score.
 4. A method is called the winner only if no other scores higher, and a shared win names them all.
-5. A table that the lab's old module printed is always traced to that module's shortcuts.
+5. A table that the lab's old module printed is traced to that module's shortcuts. This yields to
+   rules 1 and 6, so it doesn't cover a table that the module got wrong by a float's error or by
+   misreading a file, a leading byte-order mark included.
 6. Input that can't be understood is refused, and is never scored as if it were something else.
 
 ## Other rules
+- Under the corrected conventions, a tie scores the mean of all its orders, an empty query scores 0,
+  a repeated document keeps only its best score, and every query has the same weight.
+- A score that's exactly halfway reproduces either neighbor, so 0.125 fits both 0.12 and 0.13. The
+  report says when a match depends on that. Nothing further away counts.
 - The answers file says which queries there are. A ranked query that it doesn't mention is left out
   under every convention, with a warning. A query with no correct answer needs a line of grade 0.
 - Answers that mark one document both right and wrong for a query are refused.
 - A saved score or grade is written in the digits 0 to 9 with no separators, so `1_0` is refused.
-- A file may begin with one byte-order mark. Rankings or answers with another are refused, and so
-  are those with a control character, an unusual space or an invisible character. Zero-width joiners
-  and invisible marks, such as variation selectors, are allowed in an id that has a visible
-  character outside ASCII, since some scripts spell with them.
+- A file may begin with one byte-order mark, which is ignored. If rankings or answers do, and the
+  table isn't reproduced, a warning names the mark.
+- Rankings or answers with another such mark are refused, and so are those with a control character,
+  an unusual space or an invisible character. Zero-width joiners and invisible marks, such as
+  variation selectors, are allowed in an id that has a visible character outside ASCII, since some
+  scripts spell with them.
 - There are no comments. A line of rankings or answers that begins with `#` is refused.
-- Saved scores tie when they're the same 64-bit float. An infinite score is allowed. NaN isn't,
-  except in a query that's left out because the answers don't mention it.
+- Saved scores tie when they're the same 64-bit float, so `1e999` ties with `2e999`. An infinite
+  score is allowed. NaN isn't, except in a query that's left out because the answers don't mention it.
 - Neither file's second field is looked at, and nor is the first word of a table's header.
 - A table's score has at most 5,000 digits on each side of its point. It's a percentage only if it
   ends in `%`.
