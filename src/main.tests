@@ -347,3 +347,126 @@ test "the whole report is what the plain model says" (seed: u64) with scenarios 
     expect result.exit_code == if expected[0].starts_with("Reproduced") { 0 } else { 1 }
   })
 }
+
+fn rising_warning(method: Str, rising: Int, varied: Int) -> Text {
+  "rescore: {method}'s scores rise down the file in {rising} of {varied} queries, "
+    + "but a higher score ranks first; they may be distances, or RANK and SCORE may be swapped\n"
+}
+
+fn with_rank_and_score_swapped(text: [u8]) -> Text {
+  text.utf8_lossy()
+    .lines()
+    .map(line => {
+      var fields = line.words().list()
+      fields.swap(3, 4)
+      fields.join(" ") + "\n"
+    })
+    .join("")
+}
+
+test "swapped RANK and SCORE columns are warned of, and their table is still traced"
+    with scenarios {
+  swapped = with_rank_and_score_swapped(rankings)
+  warnings =
+    rising_warning("bm25", 8, 8) + rising_warning("fusion", 7, 7) + rising_warning("votes", 8, 8)
+  with_example(() => {
+    write_file("rankings", swapped)
+    scored = run_command("score rankings answers -m MRR")
+    expect scored.exit_code == 0 and plain_lines(scored.stdout).has("bm25 0.556")
+    expect scored.stderr == warnings
+
+    write_file("table", Lab.old_table(swapped, answers.utf8_lossy()))
+    explained = run_command("explain rankings answers table")
+    expect explained.exit_code == 0 and explained.stderr == warnings
+    expect explained.stdout.contains("best-case  skip-no-results  keep-all    pooled")
+  })
+}
+
+// Runs `score` for MRR on files with these contents.
+fn score_mrr(ranked: Str, judged: Str, switches: Str = "") -> CommandResult {
+  write_file("r", ranked)
+  write_file("a", judged)
+  run_command("score r a -m MRR {switches}")
+}
+
+test "one query is enough for a warning that scores rise" with scenarios {
+  with_example(() => {
+    expect score_mrr("q1 Q0 d1 9.5 1 m\nq1 Q0 d2 7.25 2 m\nq1 Q0 d3 4.0 3 m\n", "q1 0 d1 1\n")
+      == CommandResult { stdout: "method  MRR\nm       0.333\n", stderr: rising_warning("m", 1, 1) }
+  })
+}
+
+test "explain warns of scores that are distances" with scenarios {
+  with_example(() => {
+    write_file(
+      "r",
+      "q1 Q0 d1 1 9 bm25\nq1 Q0 d2 2 8 bm25\nq1 Q0 d1 1 0.1 dense\nq1 Q0 d2 2 0.4 dense\n",
+    )
+    write_file("a", "q1 0 d1 1\n")
+    write_file("t", "method MRR\ndense 1.000\n")
+    expect run_command("explain r a t") == CommandResult {
+      exit_code: 1,
+      stdout: """
+        Not reproduced. None of the 120 combinations matches every printed digit.
+        None matches even one score.
+
+        Under the corrected conventions (average, zero, keep-best, per-query):
+
+        method  metric  published  corrected
+        dense   MRR     1.000      0.500
+
+        The winning method:
+
+        metric  published  corrected  winner
+        MRR     dense      dense      same
+
+        """,
+      stderr: rising_warning("dense", 1, 1),
+    }
+  })
+}
+
+test "scores that rise in just half of the queries aren't warned of" with scenarios {
+  ranked = "q1 Q0 d1 1 1 m\nq1 Q0 d2 2 2 m\nq2 Q0 d1 1 2 m\nq2 Q0 d2 2 1 m\n"
+  with_example(() => {
+    expect score_mrr(ranked, "q1 0 d1 1\nq2 0 d1 1\n")
+      == CommandResult { stdout: "method  MRR\nm       0.750\n" }
+  })
+}
+
+test "only a query with two different scores counts, wherever its lines are" with scenarios {
+  ranked = """
+    q1 Q0 d1 1 1 m
+    q2 Q0 d1 1 -2 m
+    q1 Q0 d2 2 2 m
+    q2 Q0 d2 2 -1 m
+    q1 Q0 d3 3 2 m
+    q3 Q0 d1 1 5 m
+    q3 Q0 d2 2 4 m
+    q4 Q0 d1 1 1 m
+    q4 Q0 d2 2 1.0 m
+    q5 Q0 d1 1 7 m
+
+    """
+  with_example(() => {
+    expect score_mrr(ranked, "q1 0 d1 1\nq2 0 d1 1\nq3 0 d1 1\nq4 0 d1 1\nq5 0 d1 1\n")
+      == CommandResult { stdout: "method  MRR\nm       0.717\n", stderr: rising_warning("m", 2, 3) }
+  })
+}
+
+test "a repeated document's lower score stops a query from rising" with scenarios {
+  with_example(() => {
+    expect score_mrr("q1 Q0 d1 1 1 m\nq1 Q0 d2 2 2 m\nq1 Q0 d1 3 0 m\n", "q1 0 d1 1\n")
+      == CommandResult { stdout: "method  MRR\nm       0.500\n" }
+  })
+}
+
+test "scores that are the same float neither rise nor fall" with scenarios {
+  (low, high) = each(("1e999", "2e999"), ("1e-400", "2e-400"), ("-0.0", "0"))
+  with_example(() => {
+    expect score_mrr("q Q0 a 1 {low} m\nq Q0 b 2 {high} m\n", "q 0 a 1\n")
+      == CommandResult { stdout: "method  MRR\nm       0.750\n" }
+    expect score_mrr("q Q0 c 1 -1 m\nq Q0 b 2 {high} m\nq Q0 a 3 {low} m\n", "q 0 a 1\n")
+      == CommandResult { stdout: "method  MRR\nm       0.750\n", stderr: rising_warning("m", 1, 1) }
+  })
+}
