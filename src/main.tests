@@ -3,6 +3,7 @@ import server/scenarios { CommandResult, run_command, write_file }
 import ./helpers { every_combination }
 import ./model { model_score }
 import ./model_report { Reported, expected_report, hundredths_of, two_places }
+import ./model_warnings { expected_warnings, rising_warning }
 import ./study { Study }
 
 const rankings: [u8] = embed "../example/rankings.txt"
@@ -258,27 +259,36 @@ test "the old module's table of several methods is traced to its shortcuts" (see
     write_study(drawn)
     write_file("table", Lab.old_table(drawn.rankings(), drawn.answers()))
     result = run_command("explain rankings answers table")
-    expect result.exit_code == 0 and result.stderr == ""
+    expect result.exit_code == 0 and result.stderr == expected_warnings(drawn)
     expect plain_lines(result.stdout)
       .any(line => line.starts_with("best-case skip-no-results keep-all pooled"))
   })
+}
+
+fn switches_for(chosen: Conventions) -> Text {
+  switches = "--ties {chosen.ties.name} --empty {chosen.empty.name} "
+    + "--duplicates {chosen.duplicates.name} --averaging {chosen.averaging.name}"
+  switches.replace("_", "-")
+}
+
+// The plain model's table of MAP, to two places.
+fn expected_scores(methods: [experiment.Method], chosen: Conventions) -> List<Text> {
+  rows = methods.map(method => {
+    (top, bottom) = model_score(method.queries, :average_precision, chosen)
+    "{method.name} {two_places(hundredths_of(top, bottom))}"
+  })
+
+  ["method MAP"] + rows
 }
 
 test "score prints the plain model's scores under any switches" (seed: u64) with scenarios {
   var rng = random.new(seed)
   drawn = Study.draw(edit rng, 7)
   chosen = every_combination()[rng.below(120)]
-  switches = "--ties {chosen.ties.name} --empty {chosen.empty.name} "
-    + "--duplicates {chosen.duplicates.name} --averaging {chosen.averaging.name}"
-  rows = drawn.methods().map(method => {
-    (top, bottom) = model_score(method.queries, :average_precision, chosen)
-    "{method.name} {two_places(hundredths_of(top, bottom))}"
-  })
-
   with_example(() => {
     write_study(drawn)
-    result = run_command("score rankings answers -m MAP --places 2 {switches.replace("_", "-")}")
-    expect plain_lines(result.stdout) == ["method MAP"] + rows
+    result = run_command("score rankings answers -m MAP --places 2 {switches_for(chosen)}")
+    expect plain_lines(result.stdout) == expected_scores(drawn.methods(), chosen)
   })
 }
 
@@ -346,11 +356,6 @@ test "the whole report is what the plain model says" (seed: u64) with scenarios 
     expect plain_lines(result.stdout) == expected
     expect result.exit_code == if expected[0].starts_with("Reproduced") { 0 } else { 1 }
   })
-}
-
-fn rising_warning(method: Str, rising: Int, varied: Int) -> Text {
-  "rescore: {method}'s scores rise down the file in {rising} of {varied} queries, "
-    + "but a higher score ranks first; they may be distances, or RANK and SCORE may be swapped\n"
 }
 
 fn with_rank_and_score_swapped(text: [u8]) -> Text {
@@ -468,5 +473,30 @@ test "scores that are the same float neither rise nor fall" with scenarios {
       == CommandResult { stdout: "method  MRR\nm       0.750\n" }
     expect score_mrr("q Q0 c 1 -1 m\nq Q0 b 2 {high} m\nq Q0 a 3 {low} m\n", "q 0 a 1\n")
       == CommandResult { stdout: "method  MRR\nm       0.750\n", stderr: rising_warning("m", 1, 1) }
+  })
+}
+
+test "both commands warn as the plain model does, and print what they otherwise would" (seed: u64)
+    with scenarios {
+  var rng = random.new(seed)
+  var drawn = Study.draw(edit rng, 5)
+  drawn.reorder(edit rng)
+  if rng.below(3) == 0 { drawn.leave_out_a_query(edit rng) }
+  chosen = every_combination()[rng.below(120)]
+  methods = drawn.methods()
+  with_example(() => {
+    write_study(drawn)
+    scored = run_command("score rankings answers -m MAP --places 2 {switches_for(chosen)}")
+    expect scored.stderr == expected_warnings(drawn)
+    expect scored.exit_code == 0 and plain_lines(scored.stdout) == expected_scores(methods, chosen)
+
+    // The table reports only the first method.
+    reported = [Reported { method: 0, metric: :reciprocal_rank, hundredths: rng.below(2) * 100 }]
+    write_file("table", "method MRR\n{methods[0].name} {two_places(reported[0].hundredths)}\n")
+    expected = expected_report(methods, reported)
+    explained = run_command("explain rankings answers table")
+    expect explained.stderr == expected_warnings(drawn)
+    expect plain_lines(explained.stdout) == expected
+    expect explained.exit_code == if expected[0].starts_with("Reproduced") { 0 } else { 1 }
   })
 }

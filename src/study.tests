@@ -80,6 +80,24 @@ pub fn Study.draw(edit rng: Rng, max_results: Int) -> Study {
 
 fn pick(edit rng: Rng, words: [Text]) -> Text { words[rng.below(words.size)] }
 
+// Saves each method's lines for a query worst first, best first or as they were. Lines of different
+// queries stay mixed.
+pub fn Study.reorder(edit self, edit rng: Rng) {
+  var directions = Map<(Text, Text), Int>()
+  for method in @names {
+    for query in @queries { directions[(method, query)] = [1, 1, -1, 0][rng.below(4)] }
+  }
+
+  @saved.sort_by(line => line.level * (directions.get((line.method, line.query)) else panic("it was drawn")))
+}
+
+// The answers stop mentioning one query, which isn't the first.
+pub fn Study.leave_out_a_query(edit self, edit rng: Rng) {
+  if @queries.size == 1 { return }
+  query = @queries.remove(1 + rng.below(@queries.size - 1))
+  @judgments.retain(line => line.query != query)
+}
+
 // Each line's RANK is its position, so it changes when the lines are shuffled.
 pub fn Study.rankings(self) -> Text {
   var text = ""

@@ -1,0 +1,37 @@
+// What both commands should write to standard error, worked out from the lines of a study's files
+// by the rules in README.md.
+import ./study { Study }
+
+pub fn rising_warning(method: Str, rising: Int, varied: Int) -> Text {
+  "rescore: {method}'s scores rise down the file in {rising} of {varied} queries, "
+    + "but a higher score ranks first; they may be distances, or RANK and SCORE may be swapped\n"
+}
+
+pub fn expected_warnings(study: Study) -> Text {
+  mentioned = Set.of(study.judgments.map(line => line.query))
+  left_out = Set.of(study.saved.map(line => line.query)).difference(mentioned).keys().sorted()
+  var text = ""
+  if left_out.first() is some(id) {
+    count = if left_out.size == 1 { "1 query" } else { "{left_out.size} queries" }
+    text.add("rescore: left out {count} that the answers don't mention, starting with {id}\n")
+  }
+
+  for method in study.names {
+    var varied = 0, rising = 0
+    for query in mentioned {
+      lines = study.saved.filter(line => line.method == method and line.query == query)
+      if Set.of(lines.map(line => line.level)).size < 2 { continue }
+      var has_fallen = false
+      for at in 1..lines.size {
+        if lines[at].level < lines[at - 1].level { has_fallen = true }
+      }
+
+      varied += 1
+      if not has_fallen { rising += 1 }
+    }
+
+    if rising > varied - rising { text.add(rising_warning(method, rising, varied)) }
+  }
+
+  text
+}
