@@ -1,10 +1,6 @@
 # Notes
 
 ## Open questions about the spec
-- **Should RANK be checked?** It's ignored, as it is in the old module. So a file whose RANK and
-  SCORE are swapped, or whose scores are distances, is ranked backward with no warning. A warning
-  could name a RANK that isn't a whole number, or that runs against the scores. Refusing such files
-  would break rule 5 for those whose RANK is merely stale.
 - **Should there be a warning when a method finds no judged document?** Ids are compared byte for
   byte, so `é` as one character isn't `e` with an accent. Ids that are spelled differently in the
   two files just score 0, and so do answers with the document in the second field.
@@ -20,6 +16,9 @@
    rules 1 and 6, so it doesn't cover a table that the module got wrong by a float's error or by
    misreading a file, a leading byte-order mark included.
 6. Input that can't be understood is refused, and is never scored as if it were something else.
+7. A method gets each of README.md's warnings once exactly when its rule there says so.
+8. Those warnings never change a score, standard output or the exit code, so a table that the old
+   module printed from backward rankings is still traced.
 
 ## Other rules
 - Under the corrected conventions, a tie scores the mean of all its orders, an empty query scores 0,

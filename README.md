@@ -55,6 +55,21 @@ The first two are TREC's formats.
 A line that the old module would misread is refused: one with a number like `1_0`, a `#` comment, or
 an invisible character, such as the byte-order mark that's left where two files were joined.
 
+## Warnings
+Some mistakes can't be proved from the files, so both commands just warn of them, on standard error.
+They check every method in the rankings, whatever the table and the switches are. A warning changes
+no score, nothing on standard output and no exit code.
+
+**Rankings that are read backward.** Take the queries that the answers mention, and in which a method
+saved at least two different scores. Such a query *rises* if, in the order that the method's lines
+for it were saved, repeats included, no score is lower than the one before. Scores compare as they do
+for ties, and RANK isn't read. If more than half of those queries rise:
+
+    rescore: METHOD's scores rise down the file in N of M queries, but a higher score ranks first; they may be distances, or RANK and SCORE may be swapped
+
+This goes by the order of the lines. So backward scores in a shuffled file go unnoticed, and a good
+file that was saved worst first is warned of.
+
 ## Metrics and conventions
 For each query, a metric is the credit that was earned over the credit that was possible.
 

@@ -13,6 +13,7 @@ import ./published
 import ./report
 import ./screen
 import ./search { reproduces_table }
+import ./warnings { warnings_for }
 
 // No text reaches the old join unless it has passed the screen.
 claim before Lab.join(rankings, answers) {
@@ -65,12 +66,21 @@ fn read_input(path: Path) -> Text {
 fn load_experiment(rankings: Str, answers: Str) -> Experiment {
   loaded =
     experiment.load(rankings.trim_prefix(byte_order_mark), answers.trim_prefix(byte_order_mark))
+  warn_of_doubts(loaded)
+  loaded
+}
+
+fn warn_of_doubts(loaded: Experiment) {
   if loaded.unjudged_queries.first() is some(id) {
     count = loaded.unjudged_queries.size.with_noun("query", "queries")
     io.print_error("rescore: left out {count} that the answers don't mention, starting with {id}")
   }
 
-  loaded
+  for method in loaded.methods {
+    for warning in warnings_for(method) {
+      io.print_error("rescore: {warning.message(method.name)}")
+    }
+  }
 }
 
 fn run_explain(rankings: Path, answers: Path, table: Path) -> u8 {

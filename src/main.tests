@@ -383,7 +383,8 @@ test "swapped RANK and SCORE columns are warned of, and their table is still tra
     write_file("table", Lab.old_table(swapped, answers.utf8_lossy()))
     explained = run_command("explain rankings answers table")
     expect explained.exit_code == 0 and explained.stderr == warnings
-    expect explained.stdout.contains("best-case  skip-no-results  keep-all    pooled")
+    expect plain_lines(explained.stdout)
+      .any(line => line.starts_with("best-case skip-no-results keep-all pooled"))
   })
 }
 

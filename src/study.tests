@@ -88,7 +88,9 @@ pub fn Study.reorder(edit self, edit rng: Rng) {
     for query in @queries { directions[(method, query)] = [1, 1, -1, 0][rng.below(4)] }
   }
 
-  @saved.sort_by(line => line.level * (directions.get((line.method, line.query)) else panic("it was drawn")))
+  @saved.sort_by(
+    line => line.level * (directions.get((line.method, line.query)) else panic("it was drawn"))
+  )
 }
 
 // The answers stop mentioning one query, which isn't the first.
