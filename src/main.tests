@@ -3,7 +3,7 @@ import server/scenarios { CommandResult, run_command, write_file }
 import ./helpers { every_combination }
 import ./model { model_score }
 import ./model_report { Reported, expected_report, hundredths_of, two_places }
-import ./model_warnings { expected_warnings, rising_warning }
+import ./model_warnings { expected_warnings, rising_warning, unlisted_warning }
 import ./study { Study }
 
 const rankings: [u8] = embed "../example/rankings.txt"
@@ -61,6 +61,8 @@ test "the warning counts each query that was left out once" with scenarios {
     write_file("few", "q98 Q0 a 1 1 m\nq99 Q0 a 1 1 m\nq99 Q0 a 1 1 n\n")
     expect run_command("score few answers").stderr
       == "rescore: left out 2 queries that the answers don't mention, starting with q98\n"
+        + unlisted_warning("m")
+        + unlisted_warning("n")
   })
 }
 
@@ -499,5 +501,77 @@ test "both commands warn as the plain model does, and print what they otherwise 
     expect explained.stderr == expected_warnings(drawn)
     expect plain_lines(explained.stdout) == expected
     expect explained.exit_code == if expected[0].starts_with("Reproduced") { 0 } else { 1 }
+  })
+}
+
+test "answers that spell their ids differently are warned of" with scenarios {
+  warnings = unlisted_warning("bm25") + unlisted_warning("fusion") + unlisted_warning("votes")
+  with_example(() => {
+    write_file("answers", answers.replace("d", "D"))
+    expect run_command("score rankings answers -m MRR") == CommandResult {
+      stdout: "method  MRR\nbm25    0.000\nfusion  0.000\nvotes   0.000\n",
+      stderr: warnings,
+    }
+
+    explained = run_command("explain rankings answers table")
+    expect explained.exit_code == 1 and explained.stderr == warnings
+  })
+}
+
+test "a document that's only listed for another query doesn't meet the answers" with scenarios {
+  ranked = "q1 Q0 d1 1 2 new\nq2 Q0 d2 1 2 new\nq1 Q0 D1 1 2 old\nq1 Q0 d2 2 1 old\n"
+  with_example(() => {
+    expect score_mrr(ranked, "q1 0 d1 1\nq2 0 d2 1\n") == CommandResult {
+      stdout: "method  MRR\nnew     1.000\nold     0.000\n",
+      stderr: unlisted_warning("old"),
+    }
+  })
+}
+
+test "a result that's listed as wrong does meet the answers" with scenarios {
+  with_example(() => {
+    expect score_mrr("q1 Q0 d2 1 2 m\nq1 Q0 d3 2 1 m\n", "q1 0 d1 1\nq1 0 d2 {each(0, -1)}\n")
+      == CommandResult { stdout: "method  MRR\nm       0.000\n" }
+  })
+}
+
+test "a method whose queries the answers never mention is warned of" with scenarios {
+  with_example(() => {
+    expect score_mrr("1 Q0 d1 1 2 m\n", "q1 0 d1 1\n", "--empty skip-no-results") == CommandResult {
+      stdout: "method  MRR\nm       -\n",
+      stderr: "rescore: left out 1 query that the answers don't mention, starting with 1\n"
+        + unlisted_warning("m"),
+    }
+  })
+}
+
+test "ids meet only if they're the same bytes" with scenarios {
+  with_example(() => {
+    expect score_mrr("q Q0 \u{e9} 1 1 m\n", "q 0 e\u{301} 1\n")
+      == CommandResult { stdout: "method  MRR\nm       0.000\n", stderr: unlisted_warning("m") }
+  })
+}
+
+// Each method earns both warnings, and one query is left out.
+const doubtful_rankings = "q Q0 x 1 1 n\nq Q0 y 2 2 n\nq Q0 x 1 1 m\nq Q0 y 2 2 m\nz Q0 a 1 1 m\n"
+
+test "the warnings follow the one on left-out queries, a method at a time" with scenarios {
+  with_example(() => {
+    expect score_mrr(doubtful_rankings, "q 0 a 1\n").stderr
+      == "rescore: left out 1 query that the answers don't mention, starting with z\n"
+        + rising_warning("m", 1, 1)
+        + unlisted_warning("m")
+        + rising_warning("n", 1, 1)
+        + unlisted_warning("n")
+  })
+}
+
+test "refused rankings or answers get no warning" with scenarios {
+  with_example(() => {
+    expect score_mrr(doubtful_rankings + "q Q0 a 1 nan o\n", "q 0 a 1\n")
+      == refused("rankings: o's score for a in q isn't a number")
+    expect score_mrr(doubtful_rankings, "q 0 a 1\nq 0 a 0\n")
+      == refused("answers, line 2: the document is marked both right and wrong")
+    expect score_mrr(doubtful_rankings, "") == refused("answers: there are no queries")
   })
 }

@@ -7,6 +7,11 @@ pub fn rising_warning(method: Str, rising: Int, varied: Int) -> Text {
     + "but a higher score ranks first; they may be distances, or RANK and SCORE may be swapped\n"
 }
 
+pub fn unlisted_warning(method: Str) -> Text {
+  "rescore: the answers list none of {method}'s results; "
+    + "the two files may spell their ids differently\n"
+}
+
 pub fn expected_warnings(study: Study) -> Text {
   mentioned = Set.of(study.judgments.map(line => line.query))
   left_out = Set.of(study.saved.map(line => line.query)).difference(mentioned).keys().sorted()
