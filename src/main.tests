@@ -484,6 +484,7 @@ test "both commands warn as the plain model does, and print what they otherwise 
   var rng = random.new(seed)
   var drawn = Study.draw(edit rng, 5)
   drawn.reorder(edit rng)
+  drawn.misspell(edit rng)
   if rng.below(3) == 0 { drawn.leave_out_a_query(edit rng) }
   chosen = every_combination()[rng.below(120)]
   methods = drawn.methods()

@@ -93,6 +93,19 @@ pub fn Study.reorder(edit self, edit rng: Rng) {
   )
 }
 
+// Some methods spell their documents in a way that the answers don't, on every line or all but one.
+pub fn Study.misspell(edit self, edit rng: Rng) {
+  for method in copy @names {
+    if rng.below(2) == 0 { continue }
+    var should_spare = rng.below(2) == 0
+    for edit line in @saved {
+      if line.method != method { continue }
+      if not should_spare { line.document = "doc-{line.document}" }
+      should_spare = false
+    }
+  }
+}
+
 // The answers stop mentioning one query, which isn't the first.
 pub fn Study.leave_out_a_query(edit self, edit rng: Rng) {
   if @queries.size == 1 { return }
