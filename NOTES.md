@@ -1,9 +1,6 @@
 # Notes
 
 ## Open questions about the spec
-- **Should there be a warning when a method finds no judged document?** Ids are compared byte for
-  byte, so `é` as one character isn't `e` with an accent. Ids that are spelled differently in the
-  two files just score 0, and so do answers with the document in the second field.
 - **Which ranking metrics?** Precision and recall at a cutoff, MRR and MAP. nDCG is left out: its
   logarithms aren't fractions, so its digits couldn't be decided exactly as the others are.
 

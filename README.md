@@ -70,6 +70,19 @@ for ties, and RANK isn't read. If more than half of those queries rise:
 This goes by the order of the lines. So backward scores in a shuffled file go unnoticed, and a good
 file that was saved worst first is warned of.
 
+**Ids that don't meet.** Ids are compared byte for byte, so `D01` isn't `d01`, and `é` as one
+character isn't `e` with an accent. If none of a method's lines has a query and document that the
+answers list together, at any grade:
+
+    rescore: the answers list none of METHOD's results; the two files may spell their ids differently
+
+That includes a method whose queries the answers never mention. One id that meets is enough to
+silence this warning, however many others are misspelled.
+
+These warnings follow the one on queries that are left out because the answers don't mention them.
+They go in the order that `score` lists the methods, and a method with both gets them in the order
+above. Refused rankings or answers get neither.
+
 ## Metrics and conventions
 For each query, a metric is the credit that was earned over the credit that was possible.
 

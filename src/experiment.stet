@@ -5,8 +5,8 @@ import ./screen
 // A level orders and ties just as the saved score does, and has none of a float's odd cases.
 pub type Level = Int where it > Int.min_value()
 
-// Hits are ordered by level, and then by document.
-pub data Hit { level: Level, document: Text, is_correct: Bool }
+// Hits are ordered by level, and then by document. One that the answers list may be right or wrong.
+pub data Hit { level: Level, document: Text, is_correct: Bool, is_listed: Bool }
 
 pub Hit is Ordered
 
@@ -40,7 +40,7 @@ fn checked_query(method: Str, query: lab.JoinedQuery) -> Query {
       message: "rankings: {method}'s score for {row.document} in {query.id} isn't a number",
     }
 
-    Hit { level, document: row.document, is_correct: row.is_correct }
+    Hit { level, document: row.document, is_correct: row.is_correct, is_listed: row.is_listed }
   })
 
   Query { answer_count: query.answer_count, hits }

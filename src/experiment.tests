@@ -11,6 +11,12 @@ test "the join marks each hit, and keeps repeats and the saved order" {
   expect query.hits.map(hit => hit.is_correct) == [false, true, false, true]
 }
 
+test "a hit is listed at any grade, but only for its own query" {
+  rankings = "q Q0 a 1 4 m\nq Q0 b 2 3 m\nq Q0 c 3 2 m\nq Q0 d 4 1 m\n"
+  query = load(rankings, "q 0 a 1\nq 0 b 0\nq 0 c -1\nr 0 d 1\n").methods[0].queries[0]
+  expect query.hits.map(hit => hit.is_listed) == [true, true, true, false]
+}
+
 test "every method has every judged query, and no other" {
   loaded = load("q1 Q0 a 1 1 z\nq2 Q0 a 1 1 y\nq9 Q0 a 1 1 y\n", "q1 0 a 1\nq2 0 a 0\n")
   expect loaded.methods.map(method => method.name) == ["y", "z"]

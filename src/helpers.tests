@@ -10,6 +10,7 @@ pub fn query_of(answer_count: Size, hits: Str) -> Query {
       level: word[1..].to_int() else panic("a hit has a score"),
       document: word[..1].lower_ascii(),
       is_correct: word[0] is 'A'..='Z',
+      is_listed: true,
     }),
   }
 }
@@ -29,6 +30,7 @@ pub fn Sketch.query(self) -> Query {
       level,
       document: letter.name,
       is_correct: @answers.has(letter),
+      is_listed: @answers.has(letter),
     }),
   }
 }

@@ -4,7 +4,10 @@ from stet import BadLine, Joined, JoinedMethod, JoinedQuery, Row
 
 
 def joined_query(query, marks, run):
-    rows = [Row(document, score, bool(mark)) for score, mark, document in run.get(query, [])]
+    rows = [
+        Row(document, score, bool(mark), document in marks)
+        for score, mark, document in run.get(query, [])
+    ]
     return JoinedQuery(query, sum(marks.values()), rows)
 
 

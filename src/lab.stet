@@ -1,6 +1,7 @@
 // The lab's old Python module, legacy/labeval.py. lab.py answers the port.
 
-pub data Row { document: Text, score: F64, is_correct: Bool }
+// A row is listed if the answers have its query and document together, at any grade.
+pub data Row { document: Text, score: F64, is_correct: Bool, is_listed: Bool }
 
 // The rows are in the order that they were saved, with any repeats.
 pub data JoinedQuery { id: Text, answer_count: Size, rows: List<Row> }

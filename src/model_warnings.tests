@@ -37,7 +37,8 @@ pub fn expected_warnings(study: Study) -> Text {
 
     if rising > varied - rising { text.add(rising_warning(method, rising, varied)) }
 
-    ranked = study.saved.filter(line => line.method == method).map(line => (line.query, line.document))
+    ranked =
+      study.saved.filter(line => line.method == method).map(line => (line.query, line.document))
     if not study.judgments.any(line => ranked.has((line.query, line.document))) {
       text.add(unlisted_warning(method))
     }

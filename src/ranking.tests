@@ -17,7 +17,13 @@ test "each convention breaks a tie in its own way" {
 test "ids are compared as text, so d9 ranks above d10" {
   ids: List<Text> = ["d10", "D9", "d9", "é", "d1", "d100"]
   (correct, above) = each(("é", 0), ("d9", 1), ("d100", 2), ("d10", 3), ("d1", 4), ("D9", 5))
-  hits = ids.map(document => Hit { level: 1, document, is_correct: document == correct })
+  hits = ids.map(document => Hit {
+    level: 1,
+    document,
+    is_correct: document == correct,
+    is_listed: true,
+  })
+
   expect arrange(Query { answer_count: 1, hits }, :document_id, each(Duplicates.all)).groups
     == [Group { above, size: 1, correct: 1 }]
 }

@@ -132,11 +132,13 @@ pub fn Study.methods(self) -> List<Method> {
 }
 
 fn Study.joined(self, method: Str, query: Str) -> Query {
-  correct = @judgments.filter(line => line.query == query and line.grade > 0)
+  listed = @judgments.filter(line => line.query == query)
+  correct = listed.filter(line => line.grade > 0)
   hits = @saved.filter(line => line.method == method and line.query == query).map(line => Hit {
     level: line.level,
     document: line.document,
     is_correct: correct.any(answer => answer.document == line.document),
+    is_listed: listed.any(answer => answer.document == line.document),
   })
 
   Query { answer_count: correct.size, hits }
