@@ -128,6 +128,10 @@ program computes it. That it's the right score for its metric and conventions is
   otherwise the winner "changes" exactly when they have no method in common.
 - **Quirks.** A quirk is blamed for a metric exactly when a match has it, and it gives other winners
   with everything else corrected.
+- **Warnings.** Given a method's joined results, each of the two warnings is found once exactly when
+  its rule says so, in that order and with the right N and M. A method whose results are all saved
+  best first is never said to rise. Which results the answers list comes from the join, and is only
+  tested. The code that prints these warnings can't write to standard output, or return an error.
 - **Input.** No text reaches the old join unless it has passed the screen for lines that the join
   would misread. What that screen refuses is only tested.
 
@@ -139,6 +143,9 @@ ties, repeats, empty queries, and ids such as `d9` and `d10`.
   results changes no corrected score, for up to five. `score` is also run with drawn switches.
 - **Reading the table and printing the report.** Every word that `explain` prints, and its exit
   code, is compared with a plain model's, on drawn tables with gaps and typos.
+- **Printing the warnings.** Both commands' standard error is compared with a plain model's, on
+  drawn files that are reordered and misspelled, for up to five results a query. Their standard
+  output and exit codes are compared with a model that knows nothing of warnings.
 - **Shuffling the lines of the files** changes no corrected score or winner in either command, for
   up to 40 results a query. `score` is also tried on a million lines.
 - **A table that the old module printed is traced to its shortcuts,** for up to 40 results a query,

@@ -70,7 +70,10 @@ fn load_experiment(rankings: Str, answers: Str) -> Experiment {
   loaded
 }
 
-fn warn_of_doubts(loaded: Experiment) {
+// This can't reach standard output, and has no failure that could change the exit code.
+fn warn_of_doubts(loaded: Experiment) uses Stderr {
+  claim succeeds
+
   if loaded.unjudged_queries.first() is some(id) {
     count = loaded.unjudged_queries.size.with_noun("query", "queries")
     io.print_error("rescore: left out {count} that the answers don't mention, starting with {id}")

@@ -7,7 +7,43 @@ pub data Trend { rising: Size, varied: Size }
 
 pub type Warning = scores_rise(Trend) | nothing_listed
 
+spec fn has_two_scores(query: Query) -> Bool {
+  any a in query.hits {
+    any b in query.hits { a.level != b.level }
+  }
+}
+
+spec fn rises(query: Query) -> Bool {
+  has_two_scores(query)
+    and every at in 1..query.hits.size { query.hits[at].level >= query.hits[at - 1].level }
+}
+
+spec fn is_best_first(query: Query) -> Bool {
+  every at in 1..query.hits.size { query.hits[at].level <= query.hits[at - 1].level }
+}
+
 pub fn warnings_for(method: Method) -> List<Warning> {
+  spec varied = method.queries.count(query => has_two_scores(query))
+  spec rising = method.queries.count(query => rises(query))
+  spec meets = any query in method.queries {
+    any hit in query.hits { hit.is_listed }
+  }
+
+  // Each warning comes once if its rule says so, and the one on rising scores comes first.
+  claim result.count(warning => warning is :scores_rise(_))
+    == if 2 * rising > varied { 1 } else { 0 }
+  claim result.count(warning => warning is :nothing_listed) == if meets { 0 } else { 1 }
+  claim every at, warning in result {
+    if warning is :scores_rise(trend) {
+      at == 0 and trend.rising == rising and trend.varied == varied
+    }
+  }
+
+  // A user whose file is saved best first is never told to doubt its scores.
+  claim if every query in method.queries { is_best_first(query) } {
+    every warning in result { warning is not :scores_rise(_) }
+  }
+
   var found = List<Warning>()
   trend = trend_of(method.queries)
   if 2 * trend.rising > trend.varied { found.push(:scores_rise(trend)) }
