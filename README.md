@@ -145,7 +145,8 @@ ties, repeats, empty queries, and ids such as `d9` and `d10`.
   code, is compared with a plain model's, on drawn tables with gaps and typos.
 - **Printing the warnings.** Both commands' standard error is compared with a plain model's, on
   drawn files that are reordered and misspelled, for up to five results a query. Their standard
-  output and exit codes are compared with a model that knows nothing of warnings.
+  output and exit codes are compared with a model that knows nothing of warnings. The built program
+  is also tried on a million backward lines, and with a standard error that can't be written.
 - **Shuffling the lines of the files** changes no corrected score or winner in either command, for
   up to 40 results a query. `score` is also tried on a million lines.
 - **A table that the old module printed is traced to its shortcuts,** for up to 40 results a query,
