@@ -13,7 +13,8 @@
    rules 1 and 6, so it doesn't cover a table that the module got wrong by a float's error or by
    misreading a file, a leading byte-order mark included.
 6. Input that can't be understood is refused, and is never scored as if it were something else.
-7. A method gets each of README.md's warnings once exactly when its rule there says so.
+7. A method gets the warning on rising scores, and the one on ids that don't meet, once each,
+   exactly when their rules in README.md say so.
 8. Those warnings never change a score, standard output or the exit code, so a table that the old
    module printed from backward rankings is still traced.
 
@@ -24,6 +25,9 @@
   report says when a match depends on that. Nothing further away counts.
 - The answers file says which queries there are. A ranked query that it doesn't mention is left out
   under every convention, with a warning. A query with no correct answer needs a line of grade 0.
+- Warnings about the rankings are printed as soon as those and the answers are accepted, so they come
+  before any complaint about a table's contents. A bad switch or a file that can't be read stops the
+  command before that.
 - Answers that mark one document both right and wrong for a query are refused.
 - A saved score or grade is written in the digits 0 to 9 with no separators, so `1_0` is refused.
 - A file may begin with one byte-order mark, which is ignored. If rankings or answers do, and the
