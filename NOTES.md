@@ -1,8 +1,9 @@
 # Notes
 
 ## Open questions about the spec
-- **Which ranking metrics?** Precision and recall at a cutoff, MRR and MAP. nDCG is left out: its
-  logarithms aren't fractions, so its digits couldn't be decided exactly as the others are.
+- **What's a pooled nDCG when nothing is possible in any query?** Each such query scores 0, but
+  pooling them divides 0 by 0. It's taken as no score, like a pooled MAP with no correct answers.
+  Under `--ideal retrieved`, that happens to a method that finds nothing correct.
 
 ## Rules that must always hold
 1. A reported score counts as reproduced only when it rounds to every printed digit.
@@ -17,6 +18,10 @@
    exactly when their rules in README.md say so.
 8. Those warnings never change a score, standard output or the exit code, so a table that the old
    module printed from backward rankings is still traced.
+9. Unless `keep-all` is combined with `judged`, an nDCG is never above 1, and a query with a correct
+   answer, ranked ideally, scores exactly 1.
+10. `--gain` and `--ideal` change only nDCG and nDCG@k, and `--divisor` only MAP@k. So `explain`
+    hides no match by leaving a switch untried, and rule 2 is about the switches that it tries.
 
 ## Other rules
 - Under the corrected conventions, a tie scores the mean of all its orders, an empty query scores 0,
@@ -29,6 +34,8 @@
   before any complaint about a table's contents. A bad switch or a file that can't be read stops the
   command before that.
 - Answers that mark one document both right and wrong for a query are refused.
+- The grades that an nDCG can't use are looked for last, once the files and the table are otherwise
+  accepted. Every line of the answers counts, even if no method ranked its document.
 - A saved score or grade is written in the digits 0 to 9 with no separators, so `1_0` is refused.
 - A file may begin with one byte-order mark, which is ignored. If rankings or answers do, and the
   table isn't reproduced, a warning names the mark.
@@ -41,9 +48,10 @@
   score is allowed. NaN isn't, except in a query that's left out because the answers don't mention it.
 - Neither file's second field is looked at, and nor is the first word of a table's header.
 - A table's score has at most 5,000 digits on each side of its point. It's a percentage only if it
-  ends in `%`.
+  ends in `%`. An nDCG's limit of 20 digits after the point goes by the digits as they're printed,
+  in a percentage too.
 - A table is compared with exact scores, so one that prints a float's noise, at some 16 digits,
-  won't be reproduced.
+  won't be reproduced. An nDCG's exact score is its value rounded to 30 places, a half upward.
 - Where the conventions leave nothing to divide by, there's no score. It prints as `-`, and
   reproduces nothing, not even 0.
 - Scores that the program prints round an exact half upward.
