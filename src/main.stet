@@ -7,7 +7,7 @@ import ./conventions { Averaging, Conventions, Duplicates, Empty, Ties, correcte
 import ./experiment { BadInput, Experiment }
 import ./explanation { Explanation }
 import ./lab { Lab }
-import ./metric { Metric }
+import ./metric { Metric, metric_names }
 import ./printed { Places, Style }
 import ./published
 import ./report
@@ -28,7 +28,7 @@ type Command =
   | score(rankings: cli.File, answers: cli.File, Scoring)
 
 data Scoring {
-  // P@k, R@k, MRR or MAP, once for each column (P@5, R@5, MRR and MAP if none)
+  // P@k, R@k, MRR[@k] or MAP[@k], once for each column (P@5, R@5, MRR and MAP if none)
   metrics: List<Text>,
   places: Places = 3,                             // digits after the point
   ties: Ties = corrected.ties,                    // how equal scores are ordered
@@ -120,7 +120,7 @@ fn warn_of_mark(source: screen.Source, text: Str) {
 
 fn run_score(rankings: Path, answers: Path, options: Scoring) -> u8 {
   named = options.metrics.map(name => Metric.read(name)
-    else fail BadInput { message: "{name} isn't P@k, R@k, MRR or MAP" })
+    else fail BadInput { message: "{name} isn't {metric_names}" })
 
   metrics = if named.is_empty() { usual_metrics } else { named }
   conventions = Conventions {

@@ -87,7 +87,8 @@ test "lost output isn't taken for success, or for a table that isn't reproduced"
 test "score refuses bad input" with scenarios {
   with_example(() => {
     expect run_command("score x answers") == refused(`"x": no such file or folder`)
-    expect run_command("score rankings answers -m F1") == refused("F1 isn't P@k, R@k, MRR or MAP")
+    expect run_command("score rankings answers -m F1")
+      == refused("F1 isn't P@k, R@k, MRR, MRR@k, MAP or MAP@k")
     expect run_command("score answers rankings")
       == refused("answers, line 1: expected QUERY 0 DOCUMENT GRADE")
     expect run_command("score rankings answers --ties random").exit_code == 2

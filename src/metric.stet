@@ -4,26 +4,44 @@ import ./fraction { Fraction, Sum, exact_quotient, nat }
 import ./ranking { Group, Ranking }
 
 pub type Cutoff = Int where it >= 1
-pub type Metric = precision(Cutoff) | recall(Cutoff) | reciprocal_rank | average_precision
+
+// No ranking reaches this far.
+const no_cutoff: Cutoff = Int.max_value()
+
+pub type Metric =
+  | precision(Cutoff)
+  | recall(Cutoff)
+  | reciprocal_rank
+  | reciprocal_rank_at(Cutoff)
+  | average_precision
+  | average_precision_at(Cutoff)
+
+pub const metric_names = "P@k, R@k, MRR, MRR@k, MAP or MAP@k"
 
 // Reads a name such as P@5, R@10, MRR or MAP, in either case.
 pub fn Metric.read(name: Str) -> Metric? {
   upper = name.upper_ascii()
   match upper.cut('@') {
-    ("P", some(digits)) => :precision(try Cutoff.of(try digits.parse_digits(10)))
-    ("R", some(digits)) => :recall(try Cutoff.of(try digits.parse_digits(10)))
+    ("P", some(digits)) => :precision(try read_cutoff(digits))
+    ("R", some(digits)) => :recall(try read_cutoff(digits))
     ("MRR", none) => :reciprocal_rank
+    ("MRR", some(digits)) => :reciprocal_rank_at(try read_cutoff(digits))
     ("MAP", none) => :average_precision
+    ("MAP", some(digits)) => :average_precision_at(try read_cutoff(digits))
     else => none
   }
 }
+
+fn read_cutoff(digits: Str) -> Cutoff? { Cutoff.of(try digits.parse_digits(10)) }
 
 pub fn Metric.label(self) -> Text {
   match self {
     :precision(cutoff) => "P@{cutoff}"
     :recall(cutoff) => "R@{cutoff}"
     :reciprocal_rank => "MRR"
+    :reciprocal_rank_at(cutoff) => "MRR@{cutoff}"
     :average_precision => "MAP"
+    :average_precision_at(cutoff) => "MAP@{cutoff}"
   }
 }
 
@@ -34,8 +52,11 @@ pub fn Metric.credit(self, ranking: Ranking) -> Credit {
   (earned, possible) = match self {
     :precision(cutoff) => (correct_within(ranking.groups, cutoff), Int(cutoff))
     :recall(cutoff) => (correct_within(ranking.groups, cutoff), Int(ranking.answer_count))
-    :reciprocal_rank => (reciprocal_rank(ranking.groups), 1)
-    :average_precision => (precision_sum(ranking.groups), Int(ranking.answer_count))
+    :reciprocal_rank => (reciprocal_rank(ranking.groups, no_cutoff), 1)
+    :reciprocal_rank_at(cutoff) => (reciprocal_rank(ranking.groups, cutoff), 1)
+    :average_precision => (precision_sum(ranking.groups, no_cutoff), Int(ranking.answer_count))
+    :average_precision_at(cutoff) =>
+      (precision_sum(ranking.groups, cutoff), Int(ranking.answer_count))
   }
 
   Credit {
@@ -60,12 +81,13 @@ fn correct_within(groups: [Group], cutoff: Cutoff) -> Fraction {
 
 // If the first correct result has `behind` places after it in its group, the others can fill those
 // in (`behind` choose `others`) ways. The ranks are weighted by that.
-fn reciprocal_rank(groups: [Group]) -> Fraction {
+fn reciprocal_rank(groups: [Group], cutoff: Cutoff) -> Fraction {
   group = groups.first() else return Fraction.zero()
   others = group.correct - 1
   var sum = Sum(), ways = nat(1), all_ways = nat(0)
   for behind in others..group.size {
-    sum.add(Fraction { top: copy ways, bottom: nat(group.above + group.size - behind) })
+    rank = group.above + group.size - behind
+    if rank <= cutoff { sum.add(Fraction { top: copy ways, bottom: nat(rank) }) }
     all_ways = all_ways.add(ways)
     ways = exact_quotient(ways.mul(nat(behind + 1)), nat(behind + 1 - others))
   }
@@ -75,12 +97,13 @@ fn reciprocal_rank(groups: [Group]) -> Fraction {
 
 // Adds up the precision at each correct result. Given that one place in a group holds a correct
 // result, each place ahead of it there holds one of the others with the same chance.
-fn precision_sum(groups: [Group]) -> Fraction {
+fn precision_sum(groups: [Group], cutoff: Cutoff) -> Fraction {
   var sum = Sum(), found = 0
   for group in groups {
+    if group.above >= cutoff { break }
     other_places = max(group.size - 1, 1)  // A lone result has none, and nothing is ahead of it.
     var precisions = Sum()
-    for ahead in 0..group.size {
+    for ahead in 0..min(group.size, cutoff - group.above) {
       correct_so_far = (found + 1) * other_places + ahead * (group.correct - 1)
       precisions.add(Fraction(correct_so_far, group.above + ahead + 1))
     }

@@ -21,6 +21,13 @@ test "a tie gets the mean of its orders" {
   expect earns(:average_precision, hits, 1, 1)
 }
 
+test "a cutoff leaves out the ranks below it, even inside a tie" {
+  hits = "a2 B1 c1 D1"
+  expect earns(:reciprocal_rank_at(1), hits, 0, 1) and earns(:average_precision_at(1), hits, 0, 1)
+  expect earns(:reciprocal_rank_at(2), hits, 1, 3) and earns(:average_precision_at(2), hits, 1, 3)
+  expect earns(:reciprocal_rank_at(3), hits, 4, 9) and earns(:average_precision_at(3), hits, 2, 3)
+}
+
 test "precision is out of its cutoff, however few results there are" {
   short = ranking.arrange(query_of(3, "A1"), :average, :keep_best)
   expect Metric.precision(10).credit(short).possible == 10
@@ -33,5 +40,6 @@ test "a metric's name reads back" (metric: Metric) {
   expect Metric.read(metric.label().lower_ascii()) == metric
 }
 
-expect Metric.read(each("", "P", "P@", "P@0", "R@-1", "P@99999999999999999999", "MRR@10", "nDCG"))
-  is none
+expect Metric.read(
+  each("", "P", "P@", "P@0", "R@-1", "P@99999999999999999999", "MRR@0", "MAP@", "nDCG")
+) is none

@@ -69,7 +69,9 @@ fn earned_by(order: [Bool], metric: Metric) -> Int {
     earned += match metric {
       :precision(k) | :recall(k) => if i < k { one } else { 0 }
       :reciprocal_rank => if found == 1 { one / (i + 1) } else { 0 }
+      :reciprocal_rank_at(k) => if found == 1 and i < k { one / (i + 1) } else { 0 }
       :average_precision => one * found / (i + 1)
+      :average_precision_at(k) => if i < k { one * found / (i + 1) } else { 0 }
     }
   }
 
@@ -86,8 +88,8 @@ pub fn model_score(queries: [Query], metric: Metric, conventions: Conventions) -
     earned = each_order.sum(order => earned_by(order, metric)) / each_order.size
     possible: Int = match metric {
       :precision(k) => k
-      :reciprocal_rank => 1
-      :recall(_) | :average_precision => query.answer_count
+      :reciprocal_rank | :reciprocal_rank_at(_) => 1
+      :recall(_) | :average_precision | :average_precision_at(_) => query.answer_count
     }
 
     if conventions.averaging == :pooled {

@@ -1,6 +1,6 @@
 // Reads a published results table: a header of metrics, and then a row for each method.
 import ./experiment { BadInput }
-import ./metric { Metric }
+import ./metric { Metric, metric_names }
 import ./printed { Printed }
 
 // One reported score. `method` is a position in the experiment's methods.
@@ -44,7 +44,7 @@ fn read_header(names: [Str], index: Int) -> List<Metric> {
 
   var columns = List<Metric>()
   for name in names {
-    metric = Metric.read(name) else fail bad_line(index, "{name} isn't P@k, R@k, MRR or MAP")
+    metric = Metric.read(name) else fail bad_line(index, "{name} isn't {metric_names}")
     if columns.has(metric) { fail bad_line(index, "{name} already has a column") }
     columns.push(metric)
   }

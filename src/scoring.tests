@@ -12,7 +12,11 @@ const metrics: List<Metric> = [
   :recall(2),
   :recall(6),
   :reciprocal_rank,
+  :reciprocal_rank_at(2),
+  :reciprocal_rank_at(5),
   :average_precision,
+  :average_precision_at(2),
+  :average_precision_at(6),
 ]
 
 fn is_score(found: Fraction?, top: Int, bottom: Int) -> Bool {
