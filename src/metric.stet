@@ -46,7 +46,7 @@ pub fn Metric.label(self) -> Text {
 }
 
 // A query's score is `earned` over `possible`. They're kept apart since pooling adds each up.
-pub data Credit { earned: Fraction, possible: Int, has_results: Bool, has_answers: Bool }
+pub data Credit { earned: Fraction, possible: Int }
 
 pub fn Metric.credit(self, ranking: Ranking) -> Credit {
   (earned, possible) = match self {
@@ -59,12 +59,7 @@ pub fn Metric.credit(self, ranking: Ranking) -> Credit {
       (precision_sum(ranking.groups, cutoff), Int(ranking.answer_count))
   }
 
-  Credit {
-    earned,
-    possible,
-    has_results: ranking.has_results,
-    has_answers: ranking.answer_count > 0,
-  }
+  Credit { earned, possible }
 }
 
 // Each place in a group is as likely as any other to hold a correct result.

@@ -1,4 +1,5 @@
 // A method's score over all of its queries.
+import big { Nat }
 import ./conventions { Averaging, Conventions, Empty, corrected }
 import ./experiment { Query }
 import ./fraction { Fraction, nat }
@@ -8,29 +9,56 @@ import ./ranking { Ranking, arrange_all, is_reordered }
 // Returns none if the conventions leave nothing to divide by.
 pub fn score(queries: [Query], metric: Metric, conventions: Conventions) -> Fraction? {
   rankings = arrange_all(queries, conventions.ties, conventions.duplicates)
-  average(credits_of(rankings, metric), conventions.empty, conventions.averaging)
+  average(tallies_of(rankings, metric), conventions.empty, conventions.averaging)
 }
 
-pub fn credits_of(rankings: [Ranking], metric: Metric) -> List<Credit> {
-  rankings.map(ranked => metric.credit(ranked))
+// The totals of the queries that every convention for empty ones treats alike. So the queries are
+// added up once, however many ways they're then averaged.
+pub data Tally {
+  has_results: Bool,
+  has_answers: Bool,
+  query_count: Size = 0,
+  scores: Fraction = Fraction.zero(),
+  earned: Fraction = Fraction.zero(),
+  possible: Nat = Nat.zero(),
 }
 
-pub fn average(credits: [Credit], empty: Empty, averaging: Averaging) -> Fraction? {
+pub fn tallies_of(rankings: [Ranking], metric: Metric) -> List<Tally> {
+  var tallies = Map<(Bool, Bool), Tally>()
+  for ranked in rankings {
+    has_results = ranked.has_results
+    has_answers = ranked.answer_count > 0
+    edit tally =
+      tallies.get_or_insert_by((has_results, has_answers), () => Tally { has_results, has_answers })
+    tally.add(metric.credit(ranked))
+  }
+
+  tallies.values()
+}
+
+fn Tally.add(edit self, credit: Credit) {
+  @query_count += 1
+  @earned = @earned.plus(credit.earned)
+  @possible = @possible.add(nat(credit.possible))
+
+  // A query where nothing is possible scores 0.
+  if credit.possible > 0 {
+    @scores = @scores.plus(credit.earned.times(Fraction(1, credit.possible)))
+  }
+}
+
+pub fn average(tallies: [Tally], empty: Empty, averaging: Averaging) -> Fraction? {
   var earned = Fraction.zero(), possible = nat(0)
-  for credit in credits {
-    if is_skipped(credit, empty) { continue }
+  for tally in tallies {
+    if is_skipped(tally, empty) { continue }
     match averaging {
       :per_query => {
-        // With no correct answers nothing is possible, and the query scores 0.
-        if credit.possible > 0 {
-          earned = earned.plus(credit.earned.times(Fraction(1, credit.possible)))
-        }
-
-        possible = possible.add(nat(1))
+        earned = earned.plus(tally.scores)
+        possible = possible.add(nat(tally.query_count))
       }
       :pooled => {
-        earned = earned.plus(credit.earned)
-        possible = possible.add(nat(credit.possible))
+        earned = earned.plus(tally.earned)
+        possible = possible.add(tally.possible)
       }
     }
   }
@@ -39,9 +67,9 @@ pub fn average(credits: [Credit], empty: Empty, averaging: Averaging) -> Fractio
   earned.times(Fraction { top: nat(1), bottom: possible })
 }
 
-fn is_skipped(credit: Credit, empty: Empty) -> Bool {
-  (empty.skips_no_results and not credit.has_results)
-    or (empty.skips_no_answers and not credit.has_answers)
+fn is_skipped(tally: Tally, empty: Empty) -> Bool {
+  (empty.skips_no_results and not tally.has_results)
+    or (empty.skips_no_answers and not tally.has_answers)
 }
 
 pub proof fn corrected_scores_ignore_order(a: [Query], b: [Query], metric: Metric) {

@@ -5,7 +5,7 @@ import ./fraction { Fraction }
 import ./printed { gap }
 import ./published { Cell }
 import ./ranking { arrange_all }
-import ./scoring { average, credits_of, score }
+import ./scoring { average, score, tallies_of }
 
 // What one combination gives for each of the table's cells, in their order.
 pub data Trial { conventions: Conventions, scores: List<Fraction?> }
@@ -72,7 +72,7 @@ fn try_ordering(
   claim result.all_distinct(trial => trial.conventions)
 
   rankings = methods.map(method => arrange_all(method.queries, ties, duplicates))
-  credits = cells.map(cell => credits_of(rankings[cell.method], cell.metric))
+  tallies = cells.map(cell => tallies_of(rankings[cell.method], cell.metric))
   var trials = List<Trial>()
   for i, empty in Empty.all {
     for j, averaging in Averaging.all {
@@ -88,7 +88,7 @@ fn try_ordering(
 
       trials.push(Trial {
         conventions: Conventions { ties, empty, duplicates, averaging },
-        scores: credits.map(of_cell => average(of_cell, empty, averaging)),
+        scores: tallies.map(of_cell => average(of_cell, empty, averaging)),
       })
     }
   }
