@@ -1,4 +1,4 @@
-// The four choices that an evaluator makes, usually without saying so.
+// The choices that an evaluator makes, usually without saying so.
 
 // How results with equal scores are ordered.
 pub type Ties =
@@ -27,7 +27,39 @@ pub type Averaging =
   | per_query  // the mean of the queries' scores
   | pooled     // all the credit earned, over all that was possible
 
-pub data Conventions { ties: Ties, empty: Empty, duplicates: Duplicates, averaging: Averaging }
+// What's possible for MAP@k.
+pub type Divisor =
+  | all_correct  // the number of correct answers
+  | capped       // that or k, whichever is less
+
+// The choices that only some metrics have. The defaults are the corrected ones.
+pub data Formula { divisor: Divisor = :all_correct }
+
+// Says which of those metrics are being scored.
+pub data Scope { has_map_at_k: Bool }
+
+// Corrects each choice that's for none of the metrics in this scope.
+pub fn Formula.within(self, scope: Scope) -> Formula {
+  Formula { divisor: if scope.has_map_at_k { @divisor } else { :all_correct } }
+}
+
+// Returns every way to make the choices that are for these metrics.
+pub fn Scope.formulas(self) -> List<Formula> {
+  claim every formula: Formula { result.has(formula) == (formula.within(self) == formula) }
+  claim result.all_distinct(formula => formula)
+
+  var formulas = List<Formula>()
+  for divisor in Divisor.all { formulas.push_unique(Formula { divisor }.within(self)) }
+  formulas
+}
+
+pub data Conventions {
+  ties: Ties,
+  empty: Empty,
+  duplicates: Duplicates,
+  averaging: Averaging,
+  formula: Formula = Formula {},
+}
 
 pub const corrected = Conventions {
   ties: :average,
@@ -43,12 +75,15 @@ pub spec fn is_quirk_of(quirk: Conventions, whole: Conventions) -> Bool {
     quirk.empty != corrected.empty,
     quirk.duplicates != corrected.duplicates,
     quirk.averaging != corrected.averaging,
+    quirk.formula.divisor != corrected.formula.divisor,
   ]
   departures.count(departs => departs) == 1
     and (quirk.ties == corrected.ties or quirk.ties == whole.ties)
     and (quirk.empty == corrected.empty or quirk.empty == whole.empty)
     and (quirk.duplicates == corrected.duplicates or quirk.duplicates == whole.duplicates)
     and (quirk.averaging == corrected.averaging or quirk.averaging == whole.averaging)
+    and (quirk.formula.divisor == corrected.formula.divisor
+      or quirk.formula.divisor == whole.formula.divisor)
 }
 
 // Returns, for each choice here that isn't the corrected one, the conventions with only that quirk.
@@ -60,6 +95,7 @@ pub fn Conventions.quirks(self) -> List<Conventions> {
     Conventions { ..corrected, empty: @empty },
     Conventions { ..corrected, duplicates: @duplicates },
     Conventions { ..corrected, averaging: @averaging },
+    Conventions { ..corrected, formula: Formula { divisor: @formula.divisor } },
   ]
 
   alone.filter(conventions => conventions != corrected)

@@ -8,19 +8,24 @@ import ./printed { gap }
 import ./published { Cell }
 import ./report { shown }
 import ./search {
-  Trial, has_tried, has_true_scores, matching, missed_positions, reproduces_table, try_all,
+  Trial, has_tried, has_true_scores, matching, missed_positions, reproduces_table, should_try,
+  table_scope, try_all,
 }
 import ./winners { verdict, winners, wins }
 
 pub type Explanation { methods: [Method], cells: [Cell], trials: List<Trial>, matches: List<Trial> }
-  claim every conventions: Conventions { has_tried(@trials, conventions) }
+  claim every conventions: Conventions {
+    has_tried(@trials, conventions) == should_try(conventions.formula, @cells)
+  }
   claim every trial in @trials { has_true_scores(trial, @methods, @cells) }
   claim every trial in @matches { @trials.has(trial) }
 
-  // Every combination that reproduces the table is a match, once, and no other is.
+  // Every combination of the table's switches that reproduces it is a match, once, and no other is.
   claim @matches.all_distinct(trial => trial.conventions)
   claim every conventions: Conventions {
-    has_tried(@matches, conventions) == reproduces_table(conventions, @methods, @cells)
+    has_tried(@matches, conventions)
+      == (should_try(conventions.formula, @cells)
+        and reproduces_table(conventions, @methods, @cells))
   }
 
 pub fn Explanation.new(methods: [Method], cells: [Cell]) -> Explanation {
@@ -137,7 +142,7 @@ pub fn Explanation.text(self) -> Text {
 fn Explanation.match_section(self) -> Text {
   heading =
     "Reproduced. Every printed digit is matched by {@matches.size} of {@trials.size} combinations:"
-  "{heading}\n\n{combination_table(@matches, trial => @halfway_note(trial))}"
+  "{heading}\n\n{@combination_table(@matches, trial => @halfway_note(trial))}"
 }
 
 fn Explanation.halfway_note(self, trial: Trial) -> Text {
@@ -157,7 +162,7 @@ fn Explanation.near_miss_section(self) -> Text {
   fewest = closest[0].misses(@cells).size
   if fewest == @cells.size { return "{heading}\nNone matches even one score.\n" }
 
-  table = combination_table(closest, trial => @miss_note(trial))
+  table = @combination_table(closest, trial => @miss_note(trial))
   "{heading}\nThe closest match {@cells.size - fewest} of the {@cells.size} scores:\n\n{table}"
 }
 
@@ -178,7 +183,7 @@ fn Explanation.correction_section(self) -> Text {
     rows.push([@methods[cell.method].name, cell.metric.label(), cell.printed.text(), now])
   }
 
-  conventions = switch_values(corrected).join(", ")
+  conventions = @switches(corrected).map(switch => switch.value).join(", ")
   "Under the corrected conventions ({conventions}):\n\n{unicode.format_table(rows, [])}"
 }
 
@@ -197,7 +202,7 @@ fn Explanation.quirk_section(self) -> Text? {
   var rows = List<List<Text>>()
   for blame in @blames() {
     with_quirk = @winners_under(blame.quirk, blame.metric)
-    rows.push([command_line(blame.quirk), blame.metric.label(), @names(with_quirk)])
+    rows.push([@command_line(blame.quirk), blame.metric.label(), @names(with_quirk)])
   }
 
   if rows.is_empty() { return none }
@@ -227,29 +232,39 @@ fn Explanation.name_of(self, cell: Cell) -> Text {
   "{@methods[cell.method].name} {cell.metric.label()}"
 }
 
-const switch_names: List<Text> = ["ties", "empty", "duplicates", "averaging"]
+// A switch and its value, spelled as on the command line.
+data Switch { name: Text, value: Text }
 
-// The value of each switch, spelled as on the command line.
-fn switch_values(conventions: Conventions) -> List<Text> {
-  Conventions { ties, empty, duplicates, averaging } = conventions
-  [ties.name, empty.name, duplicates.name, averaging.name].map(name => name.replace("_", "-"))
+fn Switch.new(name: Str, case_name: Str) -> Switch {
+  Switch { name, value: case_name.replace("_", "-") }
+}
+
+// Returns the switches that are tried for this table.
+fn Explanation.switches(self, conventions: Conventions) -> List<Switch> {
+  Conventions { ties, empty, duplicates, averaging, formula } = conventions
+  var switches: List<Switch> = [
+    Switch("ties", ties.name),
+    Switch("empty", empty.name),
+    Switch("duplicates", duplicates.name),
+    Switch("averaging", averaging.name),
+  ]
+
+  scope = table_scope(@cells)
+  if scope.has_map_at_k { switches.push(Switch("divisor", formula.divisor.name)) }
+  switches
 }
 
 // The switches that the score command needs for these conventions.
-fn command_line(conventions: Conventions) -> Text {
-  defaults = switch_values(corrected)
-  var switches = List<Text>()
-  for at, value in switch_values(conventions) {
-    if value != defaults[at] { switches.push("--{switch_names[at]} {value}") }
-  }
-
-  switches.join(" ")
+fn Explanation.command_line(self, conventions: Conventions) -> Text {
+  defaults = @switches(corrected)
+  needed = @switches(conventions).filter(switch => not defaults.has(switch))
+  needed.map(switch => "--{switch.name} {switch.value}").join(" ")
 }
 
-fn combination_table(trials: [Trial], note: fn(Trial) -> Text) -> Text {
-  var rows: List<List<Text>> = [switch_names]
+fn Explanation.combination_table(self, trials: [Trial], note: fn(Trial) -> Text) -> Text {
+  var rows: List<List<Text>> = [@switches(corrected).map(switch => switch.name)]
   for trial in trials {
-    var row = switch_values(trial.conventions)
+    var row = @switches(trial.conventions).map(switch => switch.value)
     remark = note(trial)
     if not remark.is_empty() { row.push(remark) }
     rows.push(row)

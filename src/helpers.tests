@@ -1,5 +1,6 @@
-import ./conventions { Averaging, Conventions, Duplicates, Empty, Ties }
+import ./conventions { Averaging, Conventions, Divisor, Duplicates, Empty, Formula, Ties }
 import ./experiment { Hit, Query }
+import ./metric { Metric }
 
 // Builds a query from hits such as "A3 b3 c1". The letter is the document, which is correct if it's
 // a capital, and the number is its score.
@@ -47,4 +48,13 @@ pub fn every_combination() -> List<Conventions> {
   }
 
   all
+}
+
+// The combinations that a table of these metrics calls for, in the order of the report's rows.
+pub fn combinations_for(metrics: [Metric]) -> List<Conventions> {
+  divisors = if metrics.any(metric => metric.label().starts_with("MAP@")) { 2 } else { 1 }
+  every_combination().flat_map(conventions => List.filled_by(divisors, n => Conventions {
+    ..conventions,
+    formula: Formula { divisor: [Divisor.all_correct, :capped][n % divisors] },
+  }))
 }

@@ -3,7 +3,9 @@
 import cli
 import io
 import system
-import ./conventions { Averaging, Conventions, Duplicates, Empty, Ties, corrected }
+import ./conventions {
+  Averaging, Conventions, Divisor, Duplicates, Empty, Formula, Ties, corrected,
+}
 import ./experiment { BadInput, Experiment }
 import ./explanation { Explanation }
 import ./lab { Lab }
@@ -35,6 +37,7 @@ data Scoring {
   empty: Empty = corrected.empty,                 // which empty queries are left out
   duplicates: Duplicates = corrected.duplicates,  // which copies of a document stay
   averaging: Averaging = corrected.averaging,     // how the queries' scores become one
+  divisor: Divisor = corrected.formula.divisor,   // what's possible for MAP@k
 }
 
 Command is cli.Cli
@@ -44,7 +47,8 @@ Scoring is cli.Cli {
   ties as "--ties",
   empty as "--empty",
   duplicates as "--duplicates",
-  averaging as "--averaging"
+  averaging as "--averaging",
+  divisor as "--divisor"
 }
 
 const usual_metrics: List<Metric> = [
@@ -128,6 +132,7 @@ fn run_score(rankings: Path, answers: Path, options: Scoring) -> u8 {
     empty: options.empty,
     duplicates: options.duplicates,
     averaging: options.averaging,
+    formula: Formula { divisor: options.divisor },
   }
 
   loaded = load_experiment(read_input(rankings), read_input(answers))

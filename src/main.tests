@@ -1,6 +1,6 @@
 import random
 import server/scenarios { CommandResult, run_command, write_file }
-import ./helpers { every_combination }
+import ./helpers { combinations_for, every_combination }
 import ./model { model_score }
 import ./model_report { Reported, expected_report, hundredths_of, two_places }
 import ./model_warnings { expected_warnings, rising_warning, unlisted_warning }
@@ -322,15 +322,20 @@ test "shuffling the files' lines changes no corrected score or winner" (seed: u6
 
 // Writes the model's scores under hidden conventions, with the rows in any order. Some scores are
 // left out, and in some tables a few are mistyped.
-fn publish(methods: [experiment.Method], edit rng: random.Rng) -> List<Reported> {
-  hidden = every_combination()[rng.below(120)]
+fn publish(
+  methods: [experiment.Method],
+  metrics: [Metric],
+  edit rng: random.Rng,
+) -> List<Reported> {
+  combinations = combinations_for(metrics)
+  hidden = combinations[rng.below(combinations.size)]
   has_typos = rng.below(2) == 0
   var order = List.filled_by(methods.size, at => at), reported = List<Reported>()
-  var text = "method P@2 R@3 MRR MAP"
+  var text = "method {metrics.map(metric => metric.label()).join(" ")}"
   rng.shuffle(edit order)
   for method in order {
     text.add("\n{methods[method].name}")
-    for metric in [Metric.precision(2), :recall(3), :reciprocal_rank, :average_precision] {
+    for metric in metrics {
       if not reported.is_empty() and rng.below(4) == 0 {
         text.add(" -")
         continue
@@ -347,18 +352,31 @@ fn publish(methods: [experiment.Method], edit rng: random.Rng) -> List<Reported>
   reported
 }
 
+fn check_report(drawn: Study, metrics: [Metric], edit rng: random.Rng) {
+  methods = drawn.methods()
+  write_study(drawn)
+  expected = expected_report(methods, publish(methods, metrics, edit rng))
+  result = run_command("explain rankings answers table")
+  expect plain_lines(result.stdout) == expected
+  expect result.exit_code == if expected[0].starts_with("Reproduced") { 0 } else { 1 }
+}
+
 test "the whole report is what the plain model says" (seed: u64) with scenarios {
   set_time_limit(120s)
   var rng = random.new(seed)
   drawn = Study.draw(edit rng, 7)
-  methods = drawn.methods()
-  with_example(() => {
-    write_study(drawn)
-    expected = expected_report(methods, publish(methods, edit rng))
-    result = run_command("explain rankings answers table")
-    expect plain_lines(result.stdout) == expected
-    expect result.exit_code == if expected[0].starts_with("Reproduced") { 0 } else { 1 }
-  })
+  metrics = [Metric.precision(2), :recall(3), :reciprocal_rank, :average_precision]
+  with_example(() => check_report(drawn, metrics, edit rng))
+}
+
+// Any column but the first may turn out to have only dashes.
+test "so is the report on the columns that papers print" (seed: u64) with scenarios {
+  set_time_limit(120s)
+  var rng = random.new(seed)
+  drawn = Study.draw(edit rng, 4)
+  var metrics = [Metric.reciprocal_rank_at(2), :average_precision_at(2), :average_precision]
+  rng.shuffle(edit metrics)
+  with_example(() => check_report(drawn, metrics[..2], edit rng))
 }
 
 fn with_rank_and_score_swapped(text: [u8]) -> Text {
@@ -575,5 +593,54 @@ test "refused rankings or answers get no warning" with scenarios {
     expect score_mrr(doubtful_rankings, "q 0 a 1\nq 0 a 0\n")
       == refused("answers, line 2: the document is marked both right and wrong")
     expect score_mrr(doubtful_rankings, "") == refused("answers: there are no queries")
+  })
+}
+
+const paper_rankings = """
+  q1 Q0 d2 1 9 bm25
+  q1 Q0 d3 2 8 bm25
+  q1 Q0 d4 3 7 bm25
+  q2 Q0 d1 1 3 bm25
+  q2 Q0 d2 2 3 bm25
+  q2 Q0 d3 3 3 bm25
+  q2 Q0 d1 4 1 bm25
+  q3 Q0 d1 1 1 bm25
+  q4 Q0 d1 1 1 bm25
+  q1 Q0 d1 1 9 dense
+  q1 Q0 d5 2 8 dense
+  q1 Q0 d4 3 7 dense
+  q2 Q0 d2 1 3 dense
+  q2 Q0 d1 2 2 dense
+  q2 Q0 d3 3 1 dense
+  q3 Q0 d1 1 1 dense
+
+  """
+
+const paper_answers = """
+  q1 0 d1 3
+  q1 0 d2 2
+  q1 0 d3 2
+  q1 0 d4 1
+  q2 0 d1 2
+  q2 0 d3 1
+  q3 0 d1 1
+  q4 0 d1 0
+  q5 0 d1 1
+
+  """
+
+fn explain_files(ranked: Str, judged: Str, reported: Str) -> CommandResult {
+  write_file("r", ranked)
+  write_file("a", judged)
+  write_file("t", reported)
+  run_command("explain r a t")
+}
+
+test "the divisor is tried only if the table reports a MAP@k" with scenarios {
+  (scores, count) = each(("0.517 - -", 240), ("- 0.517 -", 120), ("- - 0.567", 120))
+  with_example(() => {
+    result = explain_files(paper_rankings, paper_answers, "method MAP@2 MAP MRR@2\nbm25 {scores}\n")
+    expect result.stdout.contains(" {count} combinations")
+    expect result.stdout.contains("all-correct") == (count == 240)
   })
 }

@@ -1,5 +1,6 @@
 // The metrics for one query. Each gives its mean over every order of the ranking's groups, by a
 // formula, so a large tie needs no list of its orders.
+import ./conventions { Divisor, Formula, Scope }
 import ./fraction { Fraction, Sum, exact_quotient, nat }
 import ./ranking { Group, Ranking }
 
@@ -45,21 +46,37 @@ pub fn Metric.label(self) -> Text {
   }
 }
 
+pub fn scope_of(metrics: [Metric]) -> Scope {
+  Scope { has_map_at_k: metrics.any(metric => metric is :average_precision_at(_)) }
+}
+
+// Keeps only the choices that are for this metric.
+pub fn Metric.own_part(self, formula: Formula) -> Formula { formula.within(scope_of([self])) }
+
 // A query's score is `earned` over `possible`. They're kept apart since pooling adds each up.
 pub data Credit { earned: Fraction, possible: Int }
 
-pub fn Metric.credit(self, ranking: Ranking) -> Credit {
+pub fn Metric.credit(self, ranking: Ranking, formula: Formula) -> Credit {
   (earned, possible) = match self {
     :precision(cutoff) => (correct_within(ranking.groups, cutoff), Int(cutoff))
     :recall(cutoff) => (correct_within(ranking.groups, cutoff), Int(ranking.answer_count))
     :reciprocal_rank => (reciprocal_rank(ranking.groups, no_cutoff), 1)
     :reciprocal_rank_at(cutoff) => (reciprocal_rank(ranking.groups, cutoff), 1)
     :average_precision => (precision_sum(ranking.groups, no_cutoff), Int(ranking.answer_count))
-    :average_precision_at(cutoff) =>
-      (precision_sum(ranking.groups, cutoff), Int(ranking.answer_count))
+    :average_precision_at(cutoff) => (
+      precision_sum(ranking.groups, cutoff),
+      divide_by(formula.divisor, ranking.answer_count, cutoff),
+    )
   }
 
   Credit { earned, possible }
+}
+
+fn divide_by(divisor: Divisor, answer_count: Int, cutoff: Int) -> Int {
+  match divisor {
+    :all_correct => answer_count
+    :capped => min(answer_count, cutoff)
+  }
 }
 
 // Each place in a group is as likely as any other to hold a correct result.

@@ -1,7 +1,7 @@
 import ./helpers { query_of }
 
 fn earns(metric: Metric, hits: Str, top: Int, bottom: Int) -> Bool {
-  credit = metric.credit(ranking.arrange(query_of(3, hits), :average, :keep_best))
+  credit = metric.credit(ranking.arrange(query_of(3, hits), :average, :keep_best), Formula {})
   credit.earned.compare(Fraction(top, bottom)) == 0
 }
 
@@ -30,9 +30,9 @@ test "a cutoff leaves out the ranks below it, even inside a tie" {
 
 test "precision is out of its cutoff, however few results there are" {
   short = ranking.arrange(query_of(3, "A1"), :average, :keep_best)
-  expect Metric.precision(10).credit(short).possible == 10
-  expect Metric.recall(10).credit(short).possible == 3
-  expect Metric.average_precision.credit(short).possible == 3
+  expect Metric.precision(10).credit(short, Formula {}).possible == 10
+  expect Metric.recall(10).credit(short, Formula {}).possible == 3
+  expect Metric.average_precision.credit(short, Formula {}).possible == 3
 }
 
 test "a metric's name reads back" (metric: Metric) {

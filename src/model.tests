@@ -89,6 +89,8 @@ pub fn model_score(queries: [Query], metric: Metric, conventions: Conventions) -
     possible: Int = match metric {
       :precision(k) => k
       :reciprocal_rank | :reciprocal_rank_at(_) => 1
+      :average_precision_at(k)
+        if conventions.formula.divisor == :capped and k < query.answer_count => k
       :recall(_) | :average_precision | :average_precision_at(_) => query.answer_count
     }
 

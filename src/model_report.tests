@@ -2,7 +2,7 @@
 // spaces between its words, and blank lines are left out.
 import ./conventions { Conventions }
 import ./experiment { Method }
-import ./helpers { every_combination }
+import ./helpers { combinations_for }
 import ./metric { Metric }
 import ./model { model_score }
 
@@ -13,8 +13,8 @@ data Ratio { top: Int, bottom: Int } where bottom > 0
 data Outcome { choices: List<Text>, scores: List<Ratio> }
 data Paper { methods: [Method], reported: [Reported] }
 
-const switches: List<Text> = ["ties", "empty", "duplicates", "averaging"]
-const corrected_choices: List<Text> = ["average", "zero", "keep-best", "per-query"]
+const switches: List<Text> = ["ties", "empty", "duplicates", "averaging", "divisor"]
+const corrected_choices: List<Text> = ["average", "zero", "keep-best", "per-query", "all-correct"]
 
 pub fn hundredths_of(top: Int, bottom: Int) -> Int { (200 * top + bottom) / (2 * bottom) }
 
@@ -33,16 +33,16 @@ fn Ratio.exceeds(self, other: Ratio) -> Bool {
 
 pub fn expected_report(methods: [Method], reported: [Reported]) -> List<Text> {
   paper = Paper { methods, reported }
-  outcomes = every_combination().map(conventions => paper.outcome(conventions))
+  outcomes = combinations_for(paper.metrics()).map(conventions => paper.outcome(conventions))
   matches = outcomes.filter(outcome => paper.miss_notes(outcome).is_empty())
   finding = if matches.is_empty() {
     paper.near_miss_lines(outcomes)
   } else {
-    paper.match_lines(matches)
+    paper.match_lines(matches, outcomes.size)
   }
 
   finding
-    + paper.corrected_lines(scores_for(corrected_choices, outcomes))
+    + paper.corrected_lines(scores_for(paper.tried(corrected_choices), outcomes))
     + paper.quirk_lines(matches, outcomes)
 }
 
@@ -50,12 +50,22 @@ fn scores_for(choices: [Text], outcomes: [Outcome]) -> List<Ratio> {
   outcomes.filter(outcome => outcome.choices == choices)[0].scores
 }
 
+// Takes a word for each switch, and keeps those of the switches that this table calls for.
+fn Paper.tried(self, words: [Text]) -> List<Text> {
+  var kept = copy words[..4]
+  if @reports("MAP@") { kept.push(words[4]) }
+  kept
+}
+
+fn Paper.reports(self, prefix: Str) -> Bool {
+  @reported.any(cell => cell.metric.label().starts_with(prefix))
+}
+
 fn Paper.outcome(self, conventions: Conventions) -> Outcome {
-  Conventions { ties, empty, duplicates, averaging } = conventions
+  Conventions { ties, empty, duplicates, averaging, formula } = conventions
+  names: List<Text> = [ties.name, empty.name, duplicates.name, averaging.name, formula.divisor.name]
   Outcome {
-    choices: [ties.name, empty.name, duplicates.name, averaging.name].map(
-      name => name.replace("_", "-")
-    ),
+    choices: @tried(names).map(name => name.replace("_", "-")),
     scores: @reported.map(cell => {
       (top, bottom) = model_score(@methods[cell.method].queries, cell.metric, conventions)
       Ratio { top, bottom }
@@ -63,10 +73,10 @@ fn Paper.outcome(self, conventions: Conventions) -> Outcome {
   }
 }
 
-fn Paper.match_lines(self, matches: [Outcome]) -> List<Text> {
+fn Paper.match_lines(self, matches: [Outcome], tried: Int) -> List<Text> {
   var lines: List<Text> = [
-    "Reproduced. Every printed digit is matched by {matches.size} of 120 combinations:",
-    switches.join(" "),
+    "Reproduced. Every printed digit is matched by {matches.size} of {tried} combinations:",
+    @tried(switches).join(" "),
   ]
 
   for outcome in matches {
@@ -83,12 +93,13 @@ fn Paper.match_lines(self, matches: [Outcome]) -> List<Text> {
 }
 
 fn Paper.near_miss_lines(self, outcomes: [Outcome]) -> List<Text> {
-  heading: Text = "Not reproduced. None of the 120 combinations matches every printed digit."
+  heading: Text =
+    "Not reproduced. None of the {outcomes.size} combinations matches every printed digit."
   for missed in 1..@reported.size {
     closest = outcomes.filter(outcome => @miss_notes(outcome).size == missed)
     if closest.is_empty() { continue }
     count = "The closest match {@reported.size - missed} of the {@reported.size} scores:"
-    return [heading, count, switches.join(" ")]
+    return [heading, count, @tried(switches).join(" ")]
       + closest.map(outcome => "{outcome.choices.join(" ")} {@miss_notes(outcome).join("; ")}")
   }
 
@@ -109,7 +120,7 @@ fn Paper.miss_notes(self, outcome: Outcome) -> List<Text> {
 
 fn Paper.corrected_lines(self, scores: [Ratio]) -> List<Text> {
   var lines: List<Text> = [
-    "Under the corrected conventions ({corrected_choices.join(", ")}):",
+    "Under the corrected conventions ({@tried(corrected_choices).join(", ")}):",
     "method metric published corrected",
   ]
 
@@ -140,12 +151,14 @@ fn Paper.quirk_lines(self, matches: [Outcome], outcomes: [Outcome]) -> List<Text
   var lines = List<Text>()
   for outcome in matches {
     for at, choice in outcome.choices {
-      var alone = copy corrected_choices
+      var alone = @tried(corrected_choices)
       alone[at] = choice
       for metric in @metrics() {
         names = @winners(scores_for(alone, outcomes), metric)
-        if names != @winners(scores_for(corrected_choices, outcomes), metric) {
-          lines.push_unique("--{switches[at]} {choice} {metric.label()} {names.join(" = ")}")
+        if names != @winners(scores_for(@tried(corrected_choices), outcomes), metric) {
+          lines.push_unique(
+            "--{@tried(switches)[at]} {choice} {metric.label()} {names.join(" = ")}"
+          )
         }
       }
     }

@@ -1,6 +1,6 @@
 // A method's score over all of its queries.
 import big { Nat }
-import ./conventions { Averaging, Conventions, Empty, corrected }
+import ./conventions { Averaging, Conventions, Empty, Formula, corrected }
 import ./experiment { Query }
 import ./fraction { Fraction, nat }
 import ./metric { Credit, Metric }
@@ -9,7 +9,8 @@ import ./ranking { Ranking, arrange_all, is_reordered }
 // Returns none if the conventions leave nothing to divide by.
 pub fn score(queries: [Query], metric: Metric, conventions: Conventions) -> Fraction? {
   rankings = arrange_all(queries, conventions.ties, conventions.duplicates)
-  average(tallies_of(rankings, metric), conventions.empty, conventions.averaging)
+  tallies = tallies_of(rankings, metric, metric.own_part(conventions.formula))
+  average(tallies, conventions.empty, conventions.averaging)
 }
 
 // The totals of the queries that every convention for empty ones treats alike. So the queries are
@@ -23,14 +24,14 @@ pub data Tally {
   possible: Nat = Nat.zero(),
 }
 
-pub fn tallies_of(rankings: [Ranking], metric: Metric) -> List<Tally> {
+pub fn tallies_of(rankings: [Ranking], metric: Metric, formula: Formula) -> List<Tally> {
   var tallies = Map<(Bool, Bool), Tally>()
   for ranked in rankings {
     has_results = ranked.has_results
     has_answers = ranked.answer_count > 0
     edit tally =
       tallies.get_or_insert_by((has_results, has_answers), () => Tally { has_results, has_answers })
-    tally.add(metric.credit(ranked))
+    tally.add(metric.credit(ranked, formula))
   }
 
   tallies.values()

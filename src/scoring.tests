@@ -124,3 +124,12 @@ test "repeating a result or giving up on a query never raises a corrected score"
     expect corrected_score(given_up, metric).compare(honest) <= 0
   }
 }
+
+test "a capped divisor changes MAP@k, but not MAP or R@k" {
+  queries = [query_of(3, "A2 B1")]
+  capped = Conventions { ..corrected, formula: Formula { divisor: :capped } }
+  expect is_score(score(queries, :average_precision_at(2), corrected), 2, 3)
+  expect is_score(score(queries, :average_precision_at(2), capped), 1, 1)
+  other = each(Metric.average_precision_at(4), :average_precision, :recall(2))
+  expect is_score(score(queries, other, capped), 2, 3)
+}

@@ -1,11 +1,12 @@
 // Tries every combination of conventions against a published table.
-import ./conventions { Averaging, Conventions, Duplicates, Empty, Ties }
+import ./conventions { Averaging, Conventions, Duplicates, Empty, Formula, Scope, Ties }
 import ./experiment { Method }
 import ./fraction { Fraction }
+import ./metric { Metric, scope_of }
 import ./printed { gap }
 import ./published { Cell }
-import ./ranking { arrange_all }
-import ./scoring { average, score, tallies_of }
+import ./ranking { Ranking, arrange_all }
+import ./scoring { Tally, average, score, tallies_of }
 
 // What one combination gives for each of the table's cells, in their order.
 pub data Trial { conventions: Conventions, scores: List<Fraction?> }
@@ -36,20 +37,39 @@ pub spec fn has_tried(trials: [Trial], conventions: Conventions) -> Bool {
   any trial in trials { trial.conventions == conventions }
 }
 
+// A switch stays corrected unless the table reports a metric that it's for.
+pub spec fn should_try(formula: Formula, cells: [Cell]) -> Bool {
+  formula.divisor == :all_correct or any cell in cells { cell.metric is :average_precision_at(_) }
+}
+
+pub fn table_scope(cells: [Cell]) -> Scope {
+  claim every formula: Formula {
+    (formula.within(result) == formula) == should_try(formula, cells)
+  }
+
+  scope_of(cells.map(cell => cell.metric))
+}
+
 pub fn try_all(methods: [Method], cells: [Cell]) -> List<Trial> {
   require cells.all(cell => cell.method < methods.size)
-  claim every conventions: Conventions { has_tried(result, conventions) }
+  claim every conventions: Conventions {
+    has_tried(result, conventions) == should_try(conventions.formula, cells)
+  }
+
   claim every trial in result { has_true_scores(trial, methods, cells) }
   claim result.all_distinct(trial => trial.conventions)
 
+  formulas = table_scope(cells).formulas()
   var trials = List<Trial>()
   for i, ties in Ties.all {
     for j, duplicates in Duplicates.all {
       invariant every c: Conventions {
-        has_tried(trials, c) == (Int(c.ties) < i or (c.ties == ties and Int(c.duplicates) < j))
+        has_tried(trials, c)
+          == (formulas.has(c.formula)
+            and (Int(c.ties) < i or (c.ties == ties and Int(c.duplicates) < j)))
       }
 
-      trials.append(try_ordering(methods, cells, ties, duplicates))
+      trials.append(try_ordering(methods, cells, formulas, ties, duplicates))
     }
   }
 
@@ -60,40 +80,73 @@ pub fn try_all(methods: [Method], cells: [Cell]) -> List<Trial> {
 fn try_ordering(
   methods: [Method],
   cells: [Cell],
+  formulas: [Formula],
   ties: Ties,
   duplicates: Duplicates,
 ) -> List<Trial> {
   require cells.all(cell => cell.method < methods.size)
+  proved require formulas.all_distinct(formula => formula)
   claim every c: Conventions {
-    has_tried(result, c) == (c.ties == ties and c.duplicates == duplicates)
+    has_tried(result, c)
+      == (c.ties == ties and c.duplicates == duplicates and formulas.has(c.formula))
   }
 
   claim every trial in result { has_true_scores(trial, methods, cells) }
   claim result.all_distinct(trial => trial.conventions)
 
   rankings = methods.map(method => arrange_all(method.queries, ties, duplicates))
-  tallies = cells.map(cell => tallies_of(rankings[cell.method], cell.metric))
+  tallies = cells.map(cell => tallies_by_formula(rankings[cell.method], cell.metric, formulas))
   var trials = List<Trial>()
   for i, empty in Empty.all {
     for j, averaging in Averaging.all {
-      invariant every trial in trials { has_true_scores(trial, methods, cells) }
-      invariant every c: Conventions {
-        has_tried(trials, c)
-          == (c.ties == ties
-            and c.duplicates == duplicates
-            and (Int(c.empty) < i or (c.empty == empty and Int(c.averaging) < j)))
+      for k, formula in formulas {
+        invariant every trial in trials { has_true_scores(trial, methods, cells) }
+        invariant every c: Conventions {
+          has_tried(trials, c)
+            == (c.ties == ties
+              and c.duplicates == duplicates
+              and formulas.has(c.formula)
+              and (Int(c.empty) < i
+                or (c.empty == empty
+                  and (Int(c.averaging) < j
+                    or (c.averaging == averaging and formulas[..k].has(c.formula))))))
+        }
+
+        invariant trials.all_distinct(trial => trial.conventions)
+
+        trials.push(Trial {
+          conventions: Conventions { ties, empty, duplicates, averaging, formula },
+          scores: tallies.map(of_cell => average(of_cell[k], empty, averaging)),
+        })
       }
-
-      invariant trials.all_distinct(trial => trial.conventions)
-
-      trials.push(Trial {
-        conventions: Conventions { ties, empty, duplicates, averaging },
-        scores: tallies.map(of_cell => average(of_cell, empty, averaging)),
-      })
     }
   }
 
   trials
+}
+
+// The formulas that are alike for this metric share their work.
+fn tallies_by_formula(
+  rankings: [Ranking],
+  metric: Metric,
+  formulas: [Formula],
+) -> List<List<Tally>> {
+  claim result.size == formulas.size
+  claim every at, formula in formulas {
+    tallies_of(rankings, metric, metric.own_part(formula)) returns _
+      and result[at] == tallies_of(rankings, metric, metric.own_part(formula))
+  }
+
+  var found = List<List<Tally>>()
+  for at, formula in formulas {
+    own = metric.own_part(formula)
+    alike = formulas[..at].find_where(earlier => metric.own_part(earlier) == own)
+    found.push(
+      if alike is some(earlier) { found[earlier] } else { tallies_of(rankings, metric, own) }
+    )
+  }
+
+  found
 }
 
 pub fn is_reproduced(cell: Cell, found: Fraction?) -> Bool {

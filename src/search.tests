@@ -52,7 +52,8 @@ test "the matches are just those that the plain model finds" (
     })
   }
 
-  expect expected.has(hidden)
+  // The hidden formula is for none of these metrics.
+  expect expected.has(Conventions { ..hidden, formula: Formula {} })
   expect matches(methods, cells) == expected
 }
 
