@@ -5,8 +5,8 @@ pub type Ties =
   | average      // the mean over every order
   | file_order   // as they were saved
   | document_id  // the greater id first
-  | best_case    // correct results first
-  | worst_case   // correct results last
+  | best_case    // higher grades first
+  | worst_case   // lower grades first
 
 // Which empty queries are left out. One that stays scores 0.
 pub table Empty   | skips_no_results: Bool | skips_no_answers: Bool {

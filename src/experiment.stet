@@ -5,15 +5,27 @@ import ./screen
 // A level orders and ties just as the saved score does, and has none of a float's odd cases.
 pub type Level = Int where it > Int.min_value()
 
+pub const max_grade = 100
+
+// A wrong document has 0. A correct one has 1 from the old join, until `with_grades` gives its own.
+pub type Grade = u8 where it <= max_grade
+
+// The grades of some correct documents, from the lowest up.
+pub type Grades = List<Grade> where it.is_sorted()
+
 // Hits are ordered by level, and then by document. One that the answers list may be right or wrong.
-pub data Hit { level: Level, document: Text, is_correct: Bool, is_listed: Bool }
+pub data Hit { level: Level, document: Text, grade: Grade, is_listed: Bool }
 
 pub Hit is Ordered
 
+pub fn Hit.is_correct(self) -> Bool { @grade > 0 }
+
 // The hits are in the order that they were saved, with any repeats.
-pub data Query { answer_count: Size, hits: List<Hit> }
+pub data Query { answer_grades: Grades, hits: List<Hit> }
 pub data Method { name: Text, queries: List<Query> }
-pub data Experiment { methods: List<Method>, unjudged_queries: List<Text> }
+
+// Each method has a query for each of `query_ids`, in that order.
+pub data Experiment { methods: List<Method>, query_ids: List<Text>, unjudged_queries: List<Text> }
 
 // Input that the program refuses, with a message for the user.
 pub data BadInput { message: Text }
@@ -30,7 +42,11 @@ pub fn load(rankings: Str, answers: Str) -> Experiment {
     queries: method.queries.map(query => checked_query(method.name, query)),
   })
 
-  Experiment { methods, unjudged_queries: joined.unjudged_queries }
+  Experiment {
+    methods,
+    query_ids: first.queries.map(query => query.id),
+    unjudged_queries: joined.unjudged_queries,
+  }
 }
 
 // The old join lets a score of NaN through, and that has no place in any order.
@@ -40,10 +56,11 @@ fn checked_query(method: Str, query: lab.JoinedQuery) -> Query {
       message: "rankings: {method}'s score for {row.document} in {query.id} isn't a number",
     }
 
-    Hit { level, document: row.document, is_correct: row.is_correct, is_listed: row.is_listed }
+    grade: Grade = if row.is_correct { 1 } else { 0 }
+    Hit { level, document: row.document, grade, is_listed: row.is_listed }
   })
 
-  Query { answer_count: query.answer_count, hits }
+  Query { answer_grades: List.filled(query.answer_count, Grade(1)), hits }
 }
 
 // A float's bits, without its sign, rise with its magnitude. Both zeros come out as 0.

@@ -6,9 +6,9 @@ fn refusal(rankings: Str, answers: Str) -> Text {
 test "the join marks each hit, and keeps repeats and the saved order" {
   rankings = "q Q0 b 1 0.5 m\r\n\nq\tQ0 a 2 0.9 m\nq Q0 x 3 0.1 m\nq Q0 a 4 0.2 m"
   query = load(rankings, "q 0 a 2\nq 0 a 1\nq 0 b 0\nq 0 c 1\nq 0 x -1\n").methods[0].queries[0]
-  expect query.answer_count == 2
+  expect query.answer_grades.size == 2
   expect query.hits.map(hit => hit.document) == ["b", "a", "x", "a"]
-  expect query.hits.map(hit => hit.is_correct) == [false, true, false, true]
+  expect query.hits.map(hit => hit.is_correct()) == [false, true, false, true]
 }
 
 test "a hit is listed at any grade, but only for its own query" {
@@ -22,7 +22,7 @@ test "every method has every judged query, and no other" {
   expect loaded.methods.map(method => method.name) == ["y", "z"]
   expect loaded.methods[0].queries.map(query => query.hits.size) == [0, 1]
   expect loaded.methods[1].queries.map(query => query.hits.size) == [1, 0]
-  expect loaded.methods[0].queries.map(query => query.answer_count) == [1, 0]
+  expect loaded.methods[0].queries.map(query => query.answer_grades.size) == [1, 0]
   expect loaded.unjudged_queries == ["q9"]
 }
 
@@ -84,7 +84,7 @@ test "an id may be in any script, and have any punctuation" {
   id = each("a_1", "é", "文書", "C#", "می\u{200c}رود", "١٠")
   method = load("{id} Q0 {id} 1 1 {id}\r\r\n", "{id}\t0\t{id}\t1 \r\n").methods[0]
   expect method.name == id and method.queries.size == 1
-  expect method.queries[0].hits.map(hit => hit.document == id and hit.is_correct) == [true]
+  expect method.queries[0].hits.map(hit => hit.document == id and hit.is_correct()) == [true]
 }
 
 test "a number that only Python would read is refused" {
@@ -125,7 +125,8 @@ test "a score or a grade is read as a second parser reads it, or is refused as t
   for word in spellings() {
     level = if second_reading(word) is some(score) { level_of(score) } else { none }
     expect (word, only_hit(word, "1")?.level) == (word, level)
-    expect (word, only_hit("1", word)?.is_correct) == (word, word.to_int().map(grade => grade > 0))
+    expect (word, only_hit("1", word)?.is_correct())
+      == (word, word.to_int().map(grade => grade > 0))
   }
 }
 

@@ -1,16 +1,16 @@
 import ./conventions { Averaging, Conventions, Divisor, Duplicates, Empty, Formula, Ties }
-import ./experiment { Hit, Query }
+import ./experiment { Grade, Hit, Query }
 import ./metric { Metric }
 
 // Builds a query from hits such as "A3 b3 c1". The letter is the document, which is correct if it's
 // a capital, and the number is its score.
 pub fn query_of(answer_count: Size, hits: Str) -> Query {
   Query {
-    answer_count,
+    answer_grades: List.filled(answer_count, Grade(1)),
     hits: hits.words().map(word => Hit {
       level: word[1..].to_int() else panic("a hit has a score"),
       document: word[..1].lower_ascii(),
-      is_correct: word[0] is 'A'..='Z',
+      grade: if word[0] is 'A'..='Z' { 1 } else { 0 },
       is_listed: true,
     }),
   }
@@ -24,13 +24,15 @@ pub type Answers = List<Letter> where it.size <= 5
 pub data Sketch { lines: Lines, answers: Answers }
 pub type Sketches = List<Sketch> where 1 <= it.size <= 4
 
+fn Sketch.grade(self, letter: Letter) -> Grade { Grade(@answers.count(answer => answer == letter)) }
+
 pub fn Sketch.query(self) -> Query {
   Query {
-    answer_count: Letter.all.count(letter => @answers.has(letter)),
+    answer_grades: Letter.all.map(letter => @grade(letter)).filter(grade => grade > 0).sorted(),
     hits: @lines.map(((letter, level)) => Hit {
       level,
       document: letter.name,
-      is_correct: @answers.has(letter),
+      grade: @grade(letter),
       is_listed: @answers.has(letter),
     }),
   }

@@ -35,8 +35,8 @@ fn may_precede(a: Hit, b: Hit, was_earlier: Bool, ties: Ties) -> Bool {
     :average => true
     :file_order => was_earlier
     :document_id => a.document >= b.document
-    :best_case => a.is_correct or not b.is_correct
-    :worst_case => b.is_correct or not a.is_correct
+    :best_case => a.is_correct() or not b.is_correct()
+    :worst_case => b.is_correct() or not a.is_correct()
   }
 }
 
@@ -46,7 +46,7 @@ fn orders(hits: [Hit], ties: Ties) -> List<List<Bool>> {
   if hits.is_empty() { return [[]] }
   var found = List<List<Bool>>()
   for i, first in hits {
-    if found.any(order => order[0] == first.is_correct) { continue }
+    if found.any(order => order[0] == first.is_correct()) { continue }
     var rest = List<Hit>(), may_lead = true
     for j, other in hits {
       if j == i { continue }
@@ -55,7 +55,7 @@ fn orders(hits: [Hit], ties: Ties) -> List<List<Bool>> {
     }
 
     if not may_lead { continue }
-    for tail in orders(rest, ties) { found.push([first.is_correct] + tail) }
+    for tail in orders(rest, ties) { found.push([first.is_correct()] + tail) }
   }
 
   found
@@ -83,15 +83,18 @@ pub fn model_score(queries: [Query], metric: Metric, conventions: Conventions) -
   var top = 0, bottom = 0
   for query in queries {
     if query.hits.is_empty() and conventions.empty is :skip_no_results | :skip_both { continue }
-    if query.answer_count == 0 and conventions.empty is :skip_no_answers | :skip_both { continue }
+    if query.answer_grades.size == 0 and conventions.empty is :skip_no_answers | :skip_both {
+      continue
+    }
+
     each_order = orders(kept_copies(query.hits, conventions.duplicates), conventions.ties)
     earned = each_order.sum(order => earned_by(order, metric)) / each_order.size
     possible: Int = match metric {
       :precision(k) => k
       :reciprocal_rank | :reciprocal_rank_at(_) => 1
       :average_precision_at(k)
-        if conventions.formula.divisor == :capped and k < query.answer_count => k
-      :recall(_) | :average_precision | :average_precision_at(_) => query.answer_count
+        if conventions.formula.divisor == :capped and k < query.answer_grades.size => k
+      :recall(_) | :average_precision | :average_precision_at(_) => query.answer_grades.size
     }
 
     if conventions.averaging == :pooled {

@@ -17,7 +17,7 @@ pub fn arrange(query: Query, ties: Ties, duplicates: Duplicates) -> Ranking {
   }
 
   Ranking {
-    answer_count: query.answer_count,
+    answer_count: query.answer_grades.size,
     has_results: not ordered.is_empty(),
     groups: groups_of(ordered, ties),
   }
@@ -39,8 +39,8 @@ fn best_first(hits: [Hit], ties: Ties) -> List<Hit> {
     // nothing after this can depend on it.
     :average | :document_id => hits.sorted().reversed()
     :file_order => hits.sorted_by(hit => -hit.level)
-    :best_case => hits.sorted_by(hit => (-hit.level, not hit.is_correct))
-    :worst_case => hits.sorted_by(hit => (-hit.level, hit.is_correct))
+    :best_case => hits.sorted_by(hit => (-hit.level, -Int(hit.grade)))
+    :worst_case => hits.sorted_by(hit => (-hit.level, hit.grade))
   }
 }
 
@@ -62,7 +62,7 @@ fn groups_of(ordered: [Hit], ties: Ties) -> List<Group> {
 
   var groups = List<Group>(), above = 0
   for run in runs {
-    correct = run.count(hit => hit.is_correct)
+    correct = run.count(hit => hit.is_correct())
     if correct > 0 { groups.push(Group { above, size: run.size, correct }) }
     above += run.size
   }
@@ -71,7 +71,7 @@ fn groups_of(ordered: [Hit], ties: Ties) -> List<Group> {
 }
 
 proof fn averaged_ties_ignore_order(a: Query, b: Query) {
-  require a.answer_count == b.answer_count, is_permutation(a.hits, b.hits)
+  require a.answer_grades == b.answer_grades, is_permutation(a.hits, b.hits)
 
   claim if arrange(a, :average, :keep_best) returns x
       and arrange(b, :average, :keep_best) returns y {
@@ -85,7 +85,7 @@ proof fn averaged_ties_ignore_order(a: Query, b: Query) {
 // change.
 pub spec fn is_reordered(a: [Query], b: [Query]) -> Bool {
   a.size == b.size and every i in 0..a.size {
-    a[i].answer_count == b[i].answer_count and is_permutation(a[i].hits, b[i].hits)
+    a[i].answer_grades == b[i].answer_grades and is_permutation(a[i].hits, b[i].hits)
   }
 }
 

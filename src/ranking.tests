@@ -20,11 +20,11 @@ test "ids are compared as text, so d9 ranks above d10" {
   hits = ids.map(document => Hit {
     level: 1,
     document,
-    is_correct: document == correct,
+    grade: if document == correct { 1 } else { 0 },
     is_listed: true,
   })
 
-  expect arrange(Query { answer_count: 1, hits }, :document_id, each(Duplicates.all)).groups
+  expect arrange(Query { answer_grades: [1], hits }, :document_id, each(Duplicates.all)).groups
     == [Group { above, size: 1, correct: 1 }]
 }
 

@@ -1,6 +1,6 @@
 // Whole experiments drawn from a seed: their files, and what a plain join makes of them.
 import random { Rng }
-import ./experiment { Hit, Method, Query }
+import ./experiment { Grade, Hit, Method, Query }
 
 // As text, these sort differently than they would by number, by length or without case.
 const documents: List<Text> = [
@@ -137,9 +137,9 @@ fn Study.joined(self, method: Str, query: Str) -> Query {
   hits = @saved.filter(line => line.method == method and line.query == query).map(line => Hit {
     level: line.level,
     document: line.document,
-    is_correct: correct.any(answer => answer.document == line.document),
+    grade: Grade(correct.first_where(answer => answer.document == line.document)?.grade else 0),
     is_listed: listed.any(answer => answer.document == line.document),
   })
 
-  Query { answer_count: correct.size, hits }
+  Query { answer_grades: correct.map(answer => Grade(answer.grade)).sorted(), hits }
 }
