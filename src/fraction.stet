@@ -63,6 +63,12 @@ pub fn Sum.total(self) -> Fraction {
   total
 }
 
+// Rounds down.
+pub fn quotient(dividend: Nat, divisor: Nat) -> Nat {
+  division = dividend.div_rem(divisor) else panic("the divisor isn't zero")
+  division.quotient
+}
+
 pub fn exact_quotient(multiple: Nat, divisor: Nat) -> Nat {
   claim result.value() * divisor.value() == multiple.value()
 
