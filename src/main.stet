@@ -8,6 +8,7 @@ import ./conventions {
 }
 import ./experiment { BadInput, Experiment }
 import ./explanation { Explanation }
+import ./grades { with_grades }
 import ./lab { Lab }
 import ./metric { Metric, metric_names }
 import ./printed { Places, Style }
@@ -30,7 +31,7 @@ type Command =
   | score(rankings: cli.File, answers: cli.File, Scoring)
 
 data Scoring {
-  // P@k, R@k, MRR[@k] or MAP[@k], once for each column (P@5, R@5, MRR and MAP if none)
+  // P@k, R@k, MRR[@k], MAP[@k] or nDCG[@k], once for each column (P@5, R@5, MRR and MAP if none)
   metrics: List<Text>,
   places: Places = 3,                             // digits after the point
   ties: Ties = corrected.ties,                    // how equal scores are ordered
@@ -74,6 +75,12 @@ fn load_experiment(rankings: Str, answers: Str) -> Experiment {
   loaded
 }
 
+// Only nDCG reads the grades, so only it refuses answers for them.
+fn graded_for(metrics: [Metric], take loaded: Experiment, answers: Str) -> Experiment {
+  if not metrics.any(metric => metric is :ndcg(_)) { return loaded }
+  with_grades(loaded, answers.trim_prefix(byte_order_mark))
+}
+
 // This can't reach standard output, and has no failure that could change the exit code.
 fn warn_of_doubts(loaded: Experiment) uses Stderr {
   claim succeeds
@@ -93,10 +100,14 @@ fn warn_of_doubts(loaded: Experiment) uses Stderr {
 fn run_explain(rankings: Path, answers: Path, table: Path) -> u8 {
   // The exit code says whether any combination reproduces the table that was read.
   claim if succeeds {
-    any experiment.load(_, _) returned saved {
-      any published.read_table(_, _) returned reported {
-        (result == 0)
-          == any conventions: Conventions { reproduces_table(conventions, saved.methods, reported) }
+    any experiment.load(_, _) returned joined {
+      any graded_for(_, given, _) returned saved {
+        any published.read_table(_, _) returned reported {
+          given == joined
+            and (result == 0) == any conventions: Conventions {
+              reproduces_table(conventions, saved.methods, reported)
+            }
+        }
       }
     }
   }
@@ -106,7 +117,8 @@ fn run_explain(rankings: Path, answers: Path, table: Path) -> u8 {
   answers_text = read_input(answers)
   loaded = load_experiment(rankings_text, answers_text)
   cells = published.read_table(table_text, loaded.methods.map(method => method.name))
-  explanation = Explanation(loaded.methods, cells)
+  graded = graded_for(cells.map(cell => cell.metric), loaded, answers_text)
+  explanation = Explanation(graded.methods, cells)
   io.write_stdout(explanation.text())
   if explanation.is_reproduced() { return 0 }
 
@@ -135,8 +147,10 @@ fn run_score(rankings: Path, answers: Path, options: Scoring) -> u8 {
     formula: Formula { divisor: options.divisor },
   }
 
-  loaded = load_experiment(read_input(rankings), read_input(answers))
-  io.write_stdout(report.score_table(loaded, metrics, conventions, Style {
+  rankings_text = read_input(rankings)
+  answers_text = read_input(answers)
+  graded = graded_for(metrics, load_experiment(rankings_text, answers_text), answers_text)
+  io.write_stdout(report.score_table(graded, metrics, conventions, Style {
     places: options.places,
   }))
 

@@ -88,7 +88,7 @@ test "score refuses bad input" with scenarios {
   with_example(() => {
     expect run_command("score x answers") == refused(`"x": no such file or folder`)
     expect run_command("score rankings answers -m F1")
-      == refused("F1 isn't P@k, R@k, MRR, MRR@k, MAP or MAP@k")
+      == refused("F1 isn't P@k, R@k, MRR, MRR@k, MAP, MAP@k, nDCG or nDCG@k")
     expect run_command("score answers rankings")
       == refused("answers, line 1: expected QUERY 0 DOCUMENT GRADE")
     expect run_command("score rankings answers --ties random").exit_code == 2
@@ -374,7 +374,7 @@ test "so is the report on the columns that papers print" (seed: u64) with scenar
   set_time_limit(120s)
   var rng = random.new(seed)
   drawn = Study.draw(edit rng, 4)
-  var metrics = [Metric.reciprocal_rank_at(2), :average_precision_at(2), :average_precision]
+  var metrics = [Metric.reciprocal_rank_at(2), :average_precision_at(2), :ndcg(2), :ndcg(none)]
   rng.shuffle(edit metrics)
   with_example(() => check_report(drawn, metrics[..2], edit rng))
 }
@@ -411,9 +411,7 @@ test "swapped RANK and SCORE columns are warned of, and their table is still tra
 
 // Runs `score` for MRR on files with these contents.
 fn score_mrr(ranked: Str, judged: Str, switches: Str = "") -> CommandResult {
-  write_file("r", ranked)
-  write_file("a", judged)
-  run_command("score r a -m MRR {switches}")
+  score_files(ranked, judged, "-m MRR {switches}")
 }
 
 test "one query is enough for a warning that scores rise" with scenarios {
@@ -642,5 +640,75 @@ test "the divisor is tried only if the table reports a MAP@k" with scenarios {
     result = explain_files(paper_rankings, paper_answers, "method MAP@2 MAP MRR@2\nbm25 {scores}\n")
     expect result.stdout.contains(" {count} combinations")
     expect result.stdout.contains("all-correct") == (count == 240)
+  })
+}
+
+fn score_files(ranked: Str, judged: Str, switches: Str) -> CommandResult {
+  write_file("r", ranked)
+  write_file("a", judged)
+  run_command("score r a {switches}")
+}
+
+const four_results = "q1 Q0 d1 1 9 m\nq1 Q0 d2 2 8 m\nq1 Q0 d3 3 7 m\nq1 Q0 d4 4 6 m\n"
+const five_grades = "q1 0 d1 -1\nq1 0 d2 1\nq1 0 d3 3\nq1 0 d4 2\nq1 0 d5 3\n"
+
+test "score takes the columns that papers print, in either case" with scenarios {
+  with_example(() => {
+    switches = "-m NDCG@3 -m ndcg -m mrr@1 -m MAP@2 --places 20"
+    expect score_files(four_results, five_grades, switches) == CommandResult {
+      stdout: """
+        method  nDCG@3                  nDCG                    MRR@1                   MAP@2
+        m       0.36161648742095498443  0.47320298005372575599  0.00000000000000000000  0.12500000000000000000
+
+        """,
+    }
+  })
+}
+
+test "a byte-order mark doesn't hide the first answer's grade" with scenarios {
+  with_example(() => {
+    expect score_files(four_results, "\u{feff}q1 0 d1 3\rq1 0 d2 4\r", "-m nDCG@1")
+      == CommandResult { stdout: "method  nDCG@1\nm       0.750\n" }
+  })
+}
+
+test "grades are refused only when an nDCG is asked for" with scenarios {
+  (grade, problem) = each((1, "two different grades for d1 in q1"), (101, "a grade above 100"))
+  ranked = "q1 Q0 d1 1 2 m\nq1 Q0 d2 2 1 m\n"
+  judged = "q1 0 d1 3\nq1 0 d2 0\nq1 0 d1 {grade}\n"
+  refusal = refused("answers, line 3: nDCG can't use {problem}")
+  with_example(() => {
+    expect score_files(ranked, judged, "-m nDCG@3") == refusal
+    expect explain_files(ranked, judged, "method MAP nDCG\nm 1.0 1.0\n") == refusal
+    expect score_files(ranked, judged, "-m MAP@3")
+      == CommandResult { stdout: "method  MAP@3\nm       1.000\n" }
+    expect explain_files(ranked, judged, "method MAP nDCG\nm 1.0 -\n").exit_code == 0
+  })
+}
+
+test "a column of dashes reports nothing" with scenarios {
+  reported = "method nDCG@3 MAP@2\nbm25 - 0.517\ndense - 0.350\n"
+  with_example(() => {
+    expect explain_files(paper_rankings, paper_answers + "q1 0 d1 1\n", reported) == CommandResult {
+      stdout: """
+        Reproduced. Every printed digit is matched by 2 of 240 combinations:
+
+        ties     empty  duplicates  averaging  divisor
+        average  zero   keep-best   per-query  capped
+        average  zero   keep-all    per-query  capped
+
+        Under the corrected conventions (average, zero, keep-best, per-query, all-correct):
+
+        method  metric  published  corrected
+        bm25    MAP@2   0.517      0.417
+        dense   MAP@2   0.350      0.300
+
+        The winning method:
+
+        metric  published  corrected  winner
+        MAP@2   bm25       bm25       same
+
+        """,
+    }
   })
 }

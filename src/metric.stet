@@ -1,6 +1,10 @@
 // The metrics for one query. Each gives its mean over every order of the ranking's groups, by a
 // formula, so a large tie needs no list of its orders.
+import big { Nat }
 import ./conventions { Divisor, Formula, Scope }
+import ./dcg
+import ./discounts { Discounts }
+import ./experiment { Query }
 import ./fraction { Fraction, Sum, exact_quotient, nat }
 import ./ranking { Group, Ranking }
 
@@ -16,8 +20,9 @@ pub type Metric =
   | reciprocal_rank_at(Cutoff)
   | average_precision
   | average_precision_at(Cutoff)
+  | ndcg(Cutoff?)
 
-pub const metric_names = "P@k, R@k, MRR, MRR@k, MAP or MAP@k"
+pub const metric_names = "P@k, R@k, MRR, MRR@k, MAP, MAP@k, nDCG or nDCG@k"
 
 // Reads a name such as P@5, R@10, MRR or MAP, in either case.
 pub fn Metric.read(name: Str) -> Metric? {
@@ -29,6 +34,8 @@ pub fn Metric.read(name: Str) -> Metric? {
     ("MRR", some(digits)) => :reciprocal_rank_at(try read_cutoff(digits))
     ("MAP", none) => :average_precision
     ("MAP", some(digits)) => :average_precision_at(try read_cutoff(digits))
+    ("NDCG", none) => :ndcg(none)
+    ("NDCG", some(digits)) => :ndcg(try read_cutoff(digits))
     else => none
   }
 }
@@ -43,6 +50,8 @@ pub fn Metric.label(self) -> Text {
     :reciprocal_rank_at(cutoff) => "MRR@{cutoff}"
     :average_precision => "MAP"
     :average_precision_at(cutoff) => "MAP@{cutoff}"
+    :ndcg(none) => "nDCG"
+    :ndcg(some(cutoff)) => "nDCG@{cutoff}"
   }
 }
 
@@ -53,23 +62,46 @@ pub fn scope_of(metrics: [Metric]) -> Scope {
 // Keeps only the choices that are for this metric.
 pub fn Metric.own_part(self, formula: Formula) -> Formula { formula.within(scope_of([self])) }
 
+// Returns the discounts that this metric needs for these queries, under any conventions.
+pub fn Metric.discounts_for(self, queries: [Query]) -> Discounts {
+  :ndcg(cutoff) = self else return Discounts(0)
+  longest = queries.map(query => max(query.hits.size, query.answer_grades.size)).max() else 0
+  Discounts(min(longest, cutoff else no_cutoff))
+}
+
 // A query's score is `earned` over `possible`. They're kept apart since pooling adds each up.
-pub data Credit { earned: Fraction, possible: Int }
+pub data Credit { earned: Fraction, possible: Nat }
 
-pub fn Metric.credit(self, ranking: Ranking, formula: Formula) -> Credit {
-  (earned, possible) = match self {
-    :precision(cutoff) => (correct_within(ranking.groups, cutoff), Int(cutoff))
-    :recall(cutoff) => (correct_within(ranking.groups, cutoff), Int(ranking.answer_count))
-    :reciprocal_rank => (reciprocal_rank(ranking.groups, no_cutoff), 1)
-    :reciprocal_rank_at(cutoff) => (reciprocal_rank(ranking.groups, cutoff), 1)
-    :average_precision => (precision_sum(ranking.groups, no_cutoff), Int(ranking.answer_count))
-    :average_precision_at(cutoff) => (
-      precision_sum(ranking.groups, cutoff),
-      divide_by(formula.divisor, ranking.answer_count, cutoff),
-    )
+fn Credit.new(take earned: Fraction, possible: Int) -> Credit {
+  Credit { earned, possible: nat(possible) }
+}
+
+pub fn Metric.credit(self, ranking: Ranking, formula: Formula, discounts: Discounts) -> Credit {
+  groups = ranking.groups
+  answer_count = ranking.answer_grades.size
+  match self {
+    :precision(cutoff) => Credit(correct_within(groups, cutoff), cutoff)
+    :recall(cutoff) => Credit(correct_within(groups, cutoff), answer_count)
+    :reciprocal_rank => Credit(reciprocal_rank(groups, no_cutoff), 1)
+    :reciprocal_rank_at(cutoff) => Credit(reciprocal_rank(groups, cutoff), 1)
+    :average_precision => Credit(precision_sum(groups, no_cutoff), answer_count)
+    :average_precision_at(cutoff) =>
+      Credit(precision_sum(groups, cutoff), divide_by(formula.divisor, answer_count, cutoff))
+    :ndcg(cutoff) => {
+      last_rank = cutoff else no_cutoff
+      Credit {
+        earned: Fraction { top: dcg.earned(ranking, last_rank, discounts), bottom: nat(1) },
+        possible: dcg.possible(ranking, last_rank, discounts),
+      }
+    }
   }
+}
 
-  Credit { earned, possible }
+// A query where nothing is possible scores 0.
+pub fn Metric.query_score(self, credit: Credit) -> Fraction {
+  if credit.possible.is_zero() { return Fraction.zero() }
+  score = Fraction { top: credit.earned.top, bottom: credit.earned.bottom.mul(credit.possible) }
+  if self is :ndcg(_) { dcg.in_units(score) } else { score }
 }
 
 fn divide_by(divisor: Divisor, answer_count: Int, cutoff: Int) -> Int {

@@ -1,7 +1,11 @@
 import ./helpers { query_of }
 
 fn earns(metric: Metric, hits: Str, top: Int, bottom: Int) -> Bool {
-  credit = metric.credit(ranking.arrange(query_of(3, hits), :average, :keep_best), Formula {})
+  credit = metric.credit(
+    ranking.arrange(query_of(3, hits), :average, :keep_best),
+    Formula {},
+    Discounts(0),
+  )
   credit.earned.compare(Fraction(top, bottom)) == 0
 }
 
@@ -30,9 +34,9 @@ test "a cutoff leaves out the ranks below it, even inside a tie" {
 
 test "precision is out of its cutoff, however few results there are" {
   short = ranking.arrange(query_of(3, "A1"), :average, :keep_best)
-  expect Metric.precision(10).credit(short, Formula {}).possible == 10
-  expect Metric.recall(10).credit(short, Formula {}).possible == 3
-  expect Metric.average_precision.credit(short, Formula {}).possible == 3
+  expect Metric.precision(10).credit(short, Formula {}, Discounts(0)).possible == nat(10)
+  expect Metric.recall(10).credit(short, Formula {}, Discounts(0)).possible == nat(3)
+  expect Metric.average_precision.credit(short, Formula {}, Discounts(0)).possible == nat(3)
 }
 
 test "a metric's name reads back" (metric: Metric) {
@@ -41,5 +45,5 @@ test "a metric's name reads back" (metric: Metric) {
 }
 
 expect Metric.read(
-  each("", "P", "P@", "P@0", "R@-1", "P@99999999999999999999", "MRR@0", "MAP@", "nDCG")
+  each("", "P", "P@", "P@0", "R@-1", "P@99999999999999999999", "MRR@0", "MAP@", "DCG", "nDCG@0")
 ) is none

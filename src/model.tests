@@ -1,6 +1,8 @@
 // A slow, plain scorer, written from README.md's words. It lists every order of a query's hits.
+import big { Nat }
 import ./conventions { Conventions, Duplicates, Ties }
-import ./experiment { Hit, Query }
+import ./experiment { Grade, Hit, Query }
+import ./fraction { Fraction, nat, quotient }
 import ./metric { Metric }
 
 pub const max_hits = 12
@@ -35,18 +37,18 @@ fn may_precede(a: Hit, b: Hit, was_earlier: Bool, ties: Ties) -> Bool {
     :average => true
     :file_order => was_earlier
     :document_id => a.document >= b.document
-    :best_case => a.is_correct() or not b.is_correct()
-    :worst_case => b.is_correct() or not a.is_correct()
+    :best_case => a.grade >= b.grade
+    :worst_case => a.grade <= b.grade
   }
 }
 
-// Each order says which of its places hold a correct result. Those that look alike are listed once,
+// Each order gives the grade at each of its places. Those that look alike are listed once,
 // which leaves the mean as it was, since each comes about in the same number of ways.
-fn orders(hits: [Hit], ties: Ties) -> List<List<Bool>> {
+fn orders(hits: [Hit], ties: Ties) -> List<List<Grade>> {
   if hits.is_empty() { return [[]] }
-  var found = List<List<Bool>>()
+  var found = List<List<Grade>>()
   for i, first in hits {
-    if found.any(order => order[0] == first.is_correct()) { continue }
+    if found.any(order => order[0] == first.grade) { continue }
     var rest = List<Hit>(), may_lead = true
     for j, other in hits {
       if j == i { continue }
@@ -55,16 +57,16 @@ fn orders(hits: [Hit], ties: Ties) -> List<List<Bool>> {
     }
 
     if not may_lead { continue }
-    for tail in orders(rest, ties) { found.push([first.is_correct()] + tail) }
+    for tail in orders(rest, ties) { found.push([first.grade] + tail) }
   }
 
   found
 }
 
-fn earned_by(order: [Bool], metric: Metric) -> Int {
+fn earned_by(order: [Grade], metric: Metric) -> Int {
   var earned = 0, found = 0
-  for i, is_correct in order {
-    if not is_correct { continue }
+  for i, grade in order {
+    if grade == 0 { continue }
     found += 1
     earned += match metric {
       :precision(k) | :recall(k) => if i < k { one } else { 0 }
@@ -72,22 +74,32 @@ fn earned_by(order: [Bool], metric: Metric) -> Int {
       :reciprocal_rank_at(k) => if found == 1 and i < k { one / (i + 1) } else { 0 }
       :average_precision => one * found / (i + 1)
       :average_precision_at(k) => if i < k { one * found / (i + 1) } else { 0 }
+      :ndcg(_) => panic("nDCG has its own model")
     }
   }
 
   earned
 }
 
-// Returns the score's numerator and denominator, which is 0 if there's no score.
+fn is_left_out(query: Query, conventions: Conventions) -> Bool {
+  (query.hits.is_empty() and conventions.empty is :skip_no_results | :skip_both)
+    or (query.answer_grades.is_empty() and conventions.empty is :skip_no_answers | :skip_both)
+}
+
+// Returns the score's numerator and denominator, which is 0 if there's no score. An nDCG is cut to
+// 15 places, so that they fit.
 pub fn model_score(queries: [Query], metric: Metric, conventions: Conventions) -> (Int, Int) {
+  if metric is :ndcg(cutoff) {
+    digits = model_ndcg(queries, cutoff else Int.max_value(), conventions) else return (0, 0)
+    leading = quotient(digits, nat(10).pow(15)).to_u64() else panic("a score is small")
+    return (Int(leading), 1_000_000_000_000_000)
+  }
+
   var top = 0, bottom = 0
   for query in queries {
-    if query.hits.is_empty() and conventions.empty is :skip_no_results | :skip_both { continue }
-    if query.answer_grades.size == 0 and conventions.empty is :skip_no_answers | :skip_both {
-      continue
-    }
-
-    each_order = orders(kept_copies(query.hits, conventions.duplicates), conventions.ties)
+    if is_left_out(query, conventions) { continue }
+    right_or_wrong = query.hits.map(hit => Hit { ..hit, grade: min(hit.grade, 1) })
+    each_order = orders(kept_copies(right_or_wrong, conventions.duplicates), conventions.ties)
     earned = each_order.sum(order => earned_by(order, metric)) / each_order.size
     possible: Int = match metric {
       :precision(k) => k
@@ -95,6 +107,7 @@ pub fn model_score(queries: [Query], metric: Metric, conventions: Conventions) -
       :average_precision_at(k)
         if conventions.formula.divisor == :capped and k < query.answer_grades.size => k
       :recall(_) | :average_precision | :average_precision_at(_) => query.answer_grades.size
+      :ndcg(_) => panic("nDCG has its own model")
     }
 
     if conventions.averaging == :pooled {
@@ -107,4 +120,55 @@ pub fn model_score(queries: [Query], metric: Metric, conventions: Conventions) -
   }
 
   (top, bottom)
+}
+
+// 10^50 / log2(rank + 1) for ranks 1 to `max_hits`, from Python's decimal module.
+const discounts: List<Text> = [
+  "100000000000000000000000000000000000000000000000000",
+  "63092975357145743709952711434276085429958564013188",
+  "50000000000000000000000000000000000000000000000000",
+  "43067655807339305067010656876396563206979193207976",
+  "38685280723454158687024613846782087646514185945710",
+  "35620718710802217651417707800129052929775716277281",
+  "33333333333333333333333333333333333333333333333333",
+  "31546487678572871854976355717138042714979282006594",
+  "30102999566398119521373889472449302676818988146211",
+  "28906482631788785926621100770026356619129461598570",
+  "27894294565112984319104408103788560310479433759647",
+  "27023815442731974129410800345064229439864420231368",
+]
+
+fn discounted(gains: [Int], k: Int) -> Nat {
+  var sum = nat(0)
+  for i, gain in gains.first_items(k) {
+    sum = sum.add(nat(gain).mul(Nat.parse_decimal(discounts[i]) else panic("it's a number")))
+  }
+
+  sum
+}
+
+// Returns the nDCG of the top k times 10^30, to the nearest whole number.
+pub fn model_ndcg(queries: [Query], k: Int, conventions: Conventions) -> Nat? {
+  var top = Fraction.zero(), bottom = nat(0)
+  for query in queries {
+    if is_left_out(query, conventions) { continue }
+    kept = kept_copies(query.hits, conventions.duplicates)
+    each_order = orders(kept, conventions.ties)
+    gains = List.filled_by(kept.size, i => each_order.sum(order => Int(order[i])))
+    earned = Fraction { top: discounted(gains, k), bottom: nat(each_order.size) }
+    possible = discounted(query.answer_grades.map(grade => Int(grade)).sorted().reversed(), k)
+    if conventions.averaging == :pooled {
+      top = top.plus(earned)
+      bottom = bottom.add(possible)
+    } else {
+      if not possible.is_zero() {
+        top = top.plus(earned.times(Fraction { top: nat(1), bottom: possible }))
+      }
+
+      bottom = bottom.add(nat(1))
+    }
+  }
+
+  if bottom.is_zero() { return none }
+  quotient(quotient(top.top.mul(nat(10).pow(31)), top.bottom.mul(bottom)).add(nat(5)), nat(10))
 }

@@ -11,7 +11,8 @@ test "each score keeps its method, its metric and its digits" {
 test "a table that can't be understood is refused" {
   expect outcome(each("", "method MAP", "method MAP\nold -")) == "table: there are no scores"
   expect outcome("method,MAP") == "table, line 1: expected a header like: method P@5 MAP"
-  expect outcome("method nDCG") == "table, line 1: nDCG isn't P@k, R@k, MRR, MRR@k, MAP or MAP@k"
+  expect outcome("method DCG")
+    == "table, line 1: DCG isn't P@k, R@k, MRR, MRR@k, MAP, MAP@k, nDCG or nDCG@k"
   expect outcome("method MAP map") == "table, line 1: map already has a column"
   expect outcome("method MAP\n\nnwe 1") == "table, line 3: the rankings have no method named nwe"
   expect outcome("method MAP\nold 1\nold 1") == "table, line 3: old already has a row"

@@ -1,13 +1,18 @@
 // Puts a query's hits in order, under the conventions for ties and duplicates.
 import ./conventions { Duplicates, Ties }
-import ./experiment { Hit, Query }
+import ./experiment { Grade, Grades, Hit, Query }
 
 // Neighboring results whose order is left open. Where ties are broken, each has one result.
 // `above` counts the results that rank higher, and `correct` those inside that are right.
 pub data Group { above: Size, size: Size, correct: Size } where 1 <= correct <= size
 
 // All that a metric needs to know of a query. It only has the groups with a correct result.
-pub data Ranking { answer_count: Size, has_results: Bool, groups: List<Group> }
+pub data Ranking {
+  answer_grades: Grades,
+  has_results: Bool,
+  groups: List<Group>,
+  found_grades: List<Grade>,  // those of the correct results, a group at a time
+}
 
 pub fn arrange(query: Query, ties: Ties, duplicates: Duplicates) -> Ranking {
   ordered = match duplicates {
@@ -17,9 +22,10 @@ pub fn arrange(query: Query, ties: Ties, duplicates: Duplicates) -> Ranking {
   }
 
   Ranking {
-    answer_count: query.answer_grades.size,
+    answer_grades: query.answer_grades,
     has_results: not ordered.is_empty(),
     groups: groups_of(ordered, ties),
+    found_grades: ordered.map(hit => hit.grade).filter(grade => grade > 0),
   }
 }
 

@@ -1,6 +1,8 @@
 // A method's score over all of its queries.
 import big { Nat }
 import ./conventions { Averaging, Conventions, Empty, Formula, corrected }
+import ./dcg
+import ./discounts { Discounts }
 import ./experiment { Query }
 import ./fraction { Fraction, nat }
 import ./metric { Credit, Metric }
@@ -9,8 +11,13 @@ import ./ranking { Ranking, arrange_all, is_reordered }
 // Returns none if the conventions leave nothing to divide by.
 pub fn score(queries: [Query], metric: Metric, conventions: Conventions) -> Fraction? {
   rankings = arrange_all(queries, conventions.ties, conventions.duplicates)
-  tallies = tallies_of(rankings, metric, metric.own_part(conventions.formula))
-  average(tallies, conventions.empty, conventions.averaging)
+  tallies = tallies_of(
+    rankings,
+    metric,
+    metric.own_part(conventions.formula),
+    metric.discounts_for(queries),
+  )
+  average(tallies, metric, conventions.empty, conventions.averaging)
 }
 
 // The totals of the queries that every convention for empty ones treats alike. So the queries are
@@ -24,31 +31,32 @@ pub data Tally {
   possible: Nat = Nat.zero(),
 }
 
-pub fn tallies_of(rankings: [Ranking], metric: Metric, formula: Formula) -> List<Tally> {
+pub fn tallies_of(
+  rankings: [Ranking],
+  metric: Metric,
+  formula: Formula,
+  discounts: Discounts,
+) -> List<Tally> {
   var tallies = Map<(Bool, Bool), Tally>()
   for ranked in rankings {
     has_results = ranked.has_results
-    has_answers = ranked.answer_count > 0
+    has_answers = not ranked.answer_grades.is_empty()
     edit tally =
       tallies.get_or_insert_by((has_results, has_answers), () => Tally { has_results, has_answers })
-    tally.add(metric.credit(ranked, formula))
+    tally.add(metric, metric.credit(ranked, formula, discounts))
   }
 
   tallies.values()
 }
 
-fn Tally.add(edit self, credit: Credit) {
+fn Tally.add(edit self, metric: Metric, credit: Credit) {
   @query_count += 1
+  @scores = @scores.plus(metric.query_score(credit))
   @earned = @earned.plus(credit.earned)
-  @possible = @possible.add(nat(credit.possible))
-
-  // A query where nothing is possible scores 0.
-  if credit.possible > 0 {
-    @scores = @scores.plus(credit.earned.times(Fraction(1, credit.possible)))
-  }
+  @possible = @possible.add(credit.possible)
 }
 
-pub fn average(tallies: [Tally], empty: Empty, averaging: Averaging) -> Fraction? {
+pub fn average(tallies: [Tally], metric: Metric, empty: Empty, averaging: Averaging) -> Fraction? {
   var earned = Fraction.zero(), possible = nat(0)
   for tally in tallies {
     if is_skipped(tally, empty) { continue }
@@ -65,7 +73,8 @@ pub fn average(tallies: [Tally], empty: Empty, averaging: Averaging) -> Fraction
   }
 
   if possible.is_zero() { return none }
-  earned.times(Fraction { top: nat(1), bottom: possible })
+  value = earned.times(Fraction { top: nat(1), bottom: possible })
+  if metric is :ndcg(_) { dcg.rounded(value) } else { value }
 }
 
 fn is_skipped(tally: Tally, empty: Empty) -> Bool {

@@ -1,8 +1,9 @@
 import random
 import ./conventions { Duplicates, Ties }
 import ./experiment { Hit }
+import ./grades { with_grades }
 import ./helpers { Sketches, query_of }
-import ./model { max_hits, model_score }
+import ./model { max_hits, model_ndcg, model_score }
 import ./study { Study }
 
 const metrics: List<Metric> = [
@@ -17,6 +18,9 @@ const metrics: List<Metric> = [
   :average_precision,
   :average_precision_at(2),
   :average_precision_at(6),
+  :ndcg(2),
+  :ndcg(5),
+  :ndcg(none),
 ]
 
 fn is_score(found: Fraction?, top: Int, bottom: Int) -> Bool {
@@ -25,6 +29,21 @@ fn is_score(found: Fraction?, top: Int, bottom: Int) -> Bool {
   } else {
     bottom == 0
   }
+}
+
+fn agrees_with_model(
+  found: Fraction?,
+  queries: [Query],
+  metric: Metric,
+  conventions: Conventions,
+) -> Bool {
+  if metric is :ndcg(cutoff) {
+    digits = model_ndcg(queries, cutoff else Int.max_value(), conventions)
+    return found == digits.map(top => Fraction { top, bottom: nat(10).pow(30) })
+  }
+
+  (top, bottom) = model_score(queries, metric, conventions)
+  is_score(found, top, bottom)
 }
 
 fn corrected_score(queries: [Query], metric: Metric) -> Fraction {
@@ -58,8 +77,7 @@ test "the largest cutoff doesn't overflow" {
 test "every score agrees with the plain model" (sketches: Sketches, conventions: Conventions) {
   queries = sketches.map(sketch => sketch.query())
   for metric in metrics {
-    (top, bottom) = model_score(queries, metric, conventions)
-    expect is_score(score(queries, metric, conventions), top, bottom)
+    expect agrees_with_model(score(queries, metric, conventions), queries, metric, conventions)
   }
 }
 
@@ -68,17 +86,20 @@ test "every score of a study's files agrees with the plain join and model" (
   empty: Empty,
   duplicates: Duplicates,
   averaging: Averaging,
+  formula: Formula,
 ) {
   var rng = random.new(seed)
   drawn = Study.draw(edit rng, max_hits)
-  loaded = experiment.load(drawn.rankings(), drawn.answers()).methods
-  expect loaded.map(method => method.name) == drawn.names
+  joined = experiment.load(drawn.rankings(), drawn.answers())
+  graded = with_grades(joined, drawn.answers())
+  expect joined.methods.map(method => method.name) == drawn.names
   for at, method in drawn.methods() {
     for ties in Ties.all {
-      conventions = Conventions { ties, empty, duplicates, averaging }
+      conventions = Conventions { ties, empty, duplicates, averaging, formula }
       metric = metrics[rng.below(metrics.size)]
-      (top, bottom) = model_score(method.queries, metric, conventions)
-      expect is_score(score(loaded[at].queries, metric, conventions), top, bottom)
+      loaded = if metric is :ndcg(_) { graded } else { joined }
+      found = score(loaded.methods[at].queries, metric, conventions)
+      expect agrees_with_model(found, method.queries, metric, conventions)
     }
   }
 }
@@ -89,8 +110,7 @@ test "a tie of any size up to ten agrees with the plain model" {
   tie = "{"CDEFGHIJKL"[..correct]}{"cdefghijkl"[correct..size]}".char_list().map(id => "{id}2")
   queries = [query_of(correct + 2, "{each("A3", "a3")} {tie.join(" ")} B1")]
   for metric in metrics {
-    (top, bottom) = model_score(queries, metric, corrected)
-    expect is_score(score(queries, metric, corrected), top, bottom)
+    expect agrees_with_model(score(queries, metric, corrected), queries, metric, corrected)
   }
 }
 

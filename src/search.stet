@@ -1,5 +1,6 @@
 // Tries every combination of conventions against a published table.
 import ./conventions { Averaging, Conventions, Duplicates, Empty, Formula, Scope, Ties }
+import ./discounts { Discounts }
 import ./experiment { Method }
 import ./fraction { Fraction }
 import ./metric { Metric, scope_of }
@@ -60,6 +61,7 @@ pub fn try_all(methods: [Method], cells: [Cell]) -> List<Trial> {
   claim result.all_distinct(trial => trial.conventions)
 
   formulas = table_scope(cells).formulas()
+  discounts = discounts_by_cell(methods, cells)
   var trials = List<Trial>()
   for i, ties in Ties.all {
     for j, duplicates in Duplicates.all {
@@ -69,17 +71,22 @@ pub fn try_all(methods: [Method], cells: [Cell]) -> List<Trial> {
             and (Int(c.ties) < i or (c.ties == ties and Int(c.duplicates) < j)))
       }
 
-      trials.append(try_ordering(methods, cells, formulas, ties, duplicates))
+      trials.append(try_ordering(methods, cells, discounts, formulas, ties, duplicates))
     }
   }
 
   trials
 }
 
+fn discounts_by_cell(methods: [Method], cells: [Cell]) -> List<Discounts> {
+  cells.map(cell => cell.metric.discounts_for(methods[cell.method].queries))
+}
+
 // Sorting and measuring take the time, so the combinations that agree on those share that work.
 fn try_ordering(
   methods: [Method],
   cells: [Cell],
+  discounts: [Discounts],
   formulas: [Formula],
   ties: Ties,
   duplicates: Duplicates,
@@ -95,7 +102,11 @@ fn try_ordering(
   claim result.all_distinct(trial => trial.conventions)
 
   rankings = methods.map(method => arrange_all(method.queries, ties, duplicates))
-  tallies = cells.map(cell => tallies_by_formula(rankings[cell.method], cell.metric, formulas))
+  tallies = List.filled_by(cells.size, at => {
+    cell = cells[at]
+    tallies_by_formula(rankings[cell.method], cell.metric, formulas, discounts[at])
+  })
+
   var trials = List<Trial>()
   for i, empty in Empty.all {
     for j, averaging in Averaging.all {
@@ -116,7 +127,10 @@ fn try_ordering(
 
         trials.push(Trial {
           conventions: Conventions { ties, empty, duplicates, averaging, formula },
-          scores: tallies.map(of_cell => average(of_cell[k], empty, averaging)),
+          scores: List.filled_by(
+            cells.size,
+            at => average(tallies[at][k], cells[at].metric, empty, averaging),
+          ),
         })
       }
     }
@@ -130,11 +144,12 @@ fn tallies_by_formula(
   rankings: [Ranking],
   metric: Metric,
   formulas: [Formula],
+  discounts: Discounts,
 ) -> List<List<Tally>> {
   claim result.size == formulas.size
   claim every at, formula in formulas {
-    tallies_of(rankings, metric, metric.own_part(formula)) returns _
-      and result[at] == tallies_of(rankings, metric, metric.own_part(formula))
+    tallies_of(rankings, metric, metric.own_part(formula), discounts) returns _
+      and result[at] == tallies_of(rankings, metric, metric.own_part(formula), discounts)
   }
 
   var found = List<List<Tally>>()
@@ -142,7 +157,11 @@ fn tallies_by_formula(
     own = metric.own_part(formula)
     alike = formulas[..at].find_where(earlier => metric.own_part(earlier) == own)
     found.push(
-      if alike is some(earlier) { found[earlier] } else { tallies_of(rankings, metric, own) }
+      if alike is some(earlier) {
+        found[earlier]
+      } else {
+        tallies_of(rankings, metric, own, discounts)
+      }
     )
   }
 
