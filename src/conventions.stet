@@ -27,20 +27,35 @@ pub type Averaging =
   | per_query  // the mean of the queries' scores
   | pooled     // all the credit earned, over all that was possible
 
+// What a correct document gains in nDCG.
+pub type Gain =
+  | linear       // its grade
+  | exponential  // 2^grade - 1
+  | binary       // 1
+
+// What nDCG's ideal ranking is built from.
+pub type Ideal =
+  | judged     // all the query's answers
+  | retrieved  // the method's results at any rank, with each copy that stays
+
 // What's possible for MAP@k.
 pub type Divisor =
   | all_correct  // the number of correct answers
   | capped       // that or k, whichever is less
 
 // The choices that only some metrics have. The defaults are the corrected ones.
-pub data Formula { divisor: Divisor = :all_correct }
+pub data Formula { gain: Gain = :linear, ideal: Ideal = :judged, divisor: Divisor = :all_correct }
 
 // Says which of those metrics are being scored.
-pub data Scope { has_map_at_k: Bool }
+pub data Scope { has_ndcg: Bool, has_map_at_k: Bool }
 
 // Corrects each choice that's for none of the metrics in this scope.
 pub fn Formula.within(self, scope: Scope) -> Formula {
-  Formula { divisor: if scope.has_map_at_k { @divisor } else { :all_correct } }
+  Formula {
+    gain: if scope.has_ndcg { @gain } else { :linear },
+    ideal: if scope.has_ndcg { @ideal } else { :judged },
+    divisor: if scope.has_map_at_k { @divisor } else { :all_correct },
+  }
 }
 
 // Returns every way to make the choices that are for these metrics.
@@ -49,7 +64,14 @@ pub fn Scope.formulas(self) -> List<Formula> {
   claim result.all_distinct(formula => formula)
 
   var formulas = List<Formula>()
-  for divisor in Divisor.all { formulas.push_unique(Formula { divisor }.within(self)) }
+  for gain in Gain.all {
+    for ideal in Ideal.all {
+      for divisor in Divisor.all {
+        formulas.push_unique(Formula { gain, ideal, divisor }.within(self))
+      }
+    }
+  }
+
   formulas
 }
 
@@ -75,6 +97,8 @@ pub spec fn is_quirk_of(quirk: Conventions, whole: Conventions) -> Bool {
     quirk.empty != corrected.empty,
     quirk.duplicates != corrected.duplicates,
     quirk.averaging != corrected.averaging,
+    quirk.formula.gain != corrected.formula.gain,
+    quirk.formula.ideal != corrected.formula.ideal,
     quirk.formula.divisor != corrected.formula.divisor,
   ]
   departures.count(departs => departs) == 1
@@ -82,6 +106,9 @@ pub spec fn is_quirk_of(quirk: Conventions, whole: Conventions) -> Bool {
     and (quirk.empty == corrected.empty or quirk.empty == whole.empty)
     and (quirk.duplicates == corrected.duplicates or quirk.duplicates == whole.duplicates)
     and (quirk.averaging == corrected.averaging or quirk.averaging == whole.averaging)
+    and (quirk.formula.gain == corrected.formula.gain or quirk.formula.gain == whole.formula.gain)
+    and (quirk.formula.ideal == corrected.formula.ideal
+      or quirk.formula.ideal == whole.formula.ideal)
     and (quirk.formula.divisor == corrected.formula.divisor
       or quirk.formula.divisor == whole.formula.divisor)
 }
@@ -95,6 +122,8 @@ pub fn Conventions.quirks(self) -> List<Conventions> {
     Conventions { ..corrected, empty: @empty },
     Conventions { ..corrected, duplicates: @duplicates },
     Conventions { ..corrected, averaging: @averaging },
+    Conventions { ..corrected, formula: Formula { gain: @formula.gain } },
+    Conventions { ..corrected, formula: Formula { ideal: @formula.ideal } },
     Conventions { ..corrected, formula: Formula { divisor: @formula.divisor } },
   ]
 

@@ -250,6 +250,11 @@ fn Explanation.switches(self, conventions: Conventions) -> List<Switch> {
   ]
 
   scope = table_scope(@cells)
+  if scope.has_ndcg {
+    switches.push(Switch("gain", formula.gain.name))
+    switches.push(Switch("ideal", formula.ideal.name))
+  }
+
   if scope.has_map_at_k { switches.push(Switch("divisor", formula.divisor.name)) }
   switches
 }

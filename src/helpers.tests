@@ -1,4 +1,6 @@
-import ./conventions { Averaging, Conventions, Divisor, Duplicates, Empty, Formula, Ties }
+import ./conventions {
+  Averaging, Conventions, Divisor, Duplicates, Empty, Formula, Gain, Ideal, Ties,
+}
 import ./experiment { Grade, Hit, Query }
 import ./metric { Metric }
 
@@ -55,8 +57,13 @@ pub fn every_combination() -> List<Conventions> {
 // The combinations that a table of these metrics calls for, in the order of the report's rows.
 pub fn combinations_for(metrics: [Metric]) -> List<Conventions> {
   divisors = if metrics.any(metric => metric.label().starts_with("MAP@")) { 2 } else { 1 }
-  every_combination().flat_map(conventions => List.filled_by(divisors, n => Conventions {
+  count = divisors * if metrics.any(metric => metric.label().starts_with("nDCG")) { 6 } else { 1 }
+  every_combination().flat_map(conventions => List.filled_by(count, n => Conventions {
     ..conventions,
-    formula: Formula { divisor: [Divisor.all_correct, :capped][n % divisors] },
+    formula: Formula {
+      gain: [Gain.linear, :exponential, :binary][n / divisors / 2],
+      ideal: [Ideal.judged, :retrieved][n / divisors % 2],
+      divisor: [Divisor.all_correct, :capped][n % divisors],
+    },
   }))
 }

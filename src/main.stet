@@ -4,13 +4,13 @@ import cli
 import io
 import system
 import ./conventions {
-  Averaging, Conventions, Divisor, Duplicates, Empty, Formula, Ties, corrected,
+  Averaging, Conventions, Divisor, Duplicates, Empty, Formula, Gain, Ideal, Ties, corrected,
 }
 import ./experiment { BadInput, Experiment }
 import ./explanation { Explanation }
 import ./grades { with_grades }
 import ./lab { Lab }
-import ./metric { Metric, metric_names }
+import ./metric { Metric, metric_names, scope_of }
 import ./printed { Places, Style }
 import ./published
 import ./report
@@ -38,6 +38,8 @@ data Scoring {
   empty: Empty = corrected.empty,                 // which empty queries are left out
   duplicates: Duplicates = corrected.duplicates,  // which copies of a document stay
   averaging: Averaging = corrected.averaging,     // how the queries' scores become one
+  gain: Gain = corrected.formula.gain,            // what a grade gains in nDCG
+  ideal: Ideal = corrected.formula.ideal,         // what nDCG's ideal ranking is built from
   divisor: Divisor = corrected.formula.divisor,   // what's possible for MAP@k
 }
 
@@ -49,6 +51,8 @@ Scoring is cli.Cli {
   empty as "--empty",
   duplicates as "--duplicates",
   averaging as "--averaging",
+  gain as "--gain",
+  ideal as "--ideal",
   divisor as "--divisor"
 }
 
@@ -77,7 +81,7 @@ fn load_experiment(rankings: Str, answers: Str) -> Experiment {
 
 // Only nDCG reads the grades, so only it refuses answers for them.
 fn graded_for(metrics: [Metric], take loaded: Experiment, answers: Str) -> Experiment {
-  if not metrics.any(metric => metric is :ndcg(_)) { return loaded }
+  if not scope_of(metrics).has_ndcg { return loaded }
   with_grades(loaded, answers.trim_prefix(byte_order_mark))
 }
 
@@ -144,7 +148,7 @@ fn run_score(rankings: Path, answers: Path, options: Scoring) -> u8 {
     empty: options.empty,
     duplicates: options.duplicates,
     averaging: options.averaging,
-    formula: Formula { divisor: options.divisor },
+    formula: Formula { gain: options.gain, ideal: options.ideal, divisor: options.divisor },
   }
 
   rankings_text = read_input(rankings)

@@ -712,3 +712,97 @@ test "a column of dashes reports nothing" with scenarios {
     }
   })
 }
+
+test "each new switch changes only its own metrics" with scenarios {
+  switches = "-m nDCG@3 -m MAP@2 -m MAP@10 -m MAP -m R@2 --gain exponential --ideal retrieved --divisor capped"
+  with_example(() => {
+    expect score_files(four_results, five_grades, switches) == CommandResult {
+      stdout: """
+        method  nDCG@3  MAP@2  MAP@10  MAP    R@2
+        m       0.440   0.250  0.479   0.479  0.250
+
+        """,
+    }
+  })
+}
+
+test "a tie that straddles the cutoff gets the mean of its orders" with scenarios {
+  ranked = "q1 Q0 d1 1 9 m\nq1 Q0 d2 2 5 m\nq1 Q0 d3 3 5 m\nq1 Q0 d4 4 5 m\n"
+  with_example(() => {
+    expect score_files(ranked, "q1 0 d2 1\nq1 0 d4 3\n", "-m nDCG@2 -m MRR@2 -m MAP@3 --places 4")
+      == CommandResult { stdout: "method  nDCG@2  MRR@2   MAP@3\nm       0.2317  0.3333  0.3333\n" }
+  })
+}
+
+test "a retrieved ideal has every copy that's kept, and pools with the other queries'"
+    with scenarios {
+  ranked = """
+    q1 Q0 d1 1 5 m
+    q1 Q0 d2 2 5 m
+    q1 Q0 d2 3 4 m
+    q2 Q0 d1 1 2 m
+    q2 Q0 d2 2 1 m
+    q3 Q0 d9 1 1 m
+
+    """
+  judged = "q1 0 d1 1\nq1 0 d2 2\nq1 0 d3 3\nq2 0 d2 1\nq3 0 d1 2\n"
+  switches = "--ties best-case --duplicates keep-all --averaging pooled --ideal retrieved"
+  with_example(() => {
+    expect score_files(ranked, judged, "-m nDCG@3 {switches} --places 4")
+      == CommandResult { stdout: "method  nDCG@3\nm       0.8950\n" }
+  })
+}
+
+// Three queries score exactly a third, and the fourth retrieves nothing correct but isn't skipped.
+test "an nDCG that's truly 0.25 is exactly halfway" with scenarios {
+  var ranked = ""
+  for query in 1..=3 {
+    for rank in 1..=7 { ranked.add("q{query} Q0 d{rank} {rank} {8 - rank} deep\n") }
+  }
+
+  ranked.add("q4 Q0 d1 1 1 deep\n")
+  judged = "q1 0 d7 2\nq2 0 d7 1\nq3 0 d7 3\nq4 0 d7 1\n"
+  switches = "-m nDCG@10 --empty skip-no-answers --ideal retrieved --places 1"
+  with_example(() => {
+    expect score_files(ranked, judged, switches)
+      == CommandResult { stdout: "method  nDCG@10\ndeep    0.3\n" }
+    result = explain_files(ranked, judged, "method nDCG@10\ndeep {each("0.2", "0.3")}\n")
+    expect plain_lines(result.stdout)[2]
+      == "average zero keep-best per-query linear judged exactly halfway: deep nDCG@10"
+  })
+}
+
+test "explain traces an nDCG to its gain, and blames that for the winner" with scenarios {
+  reported = "method  nDCG@3  MRR@2\nbm25    0.460   0.567\ndense   0.476   0.500\n"
+  with_example(() => {
+    expect explain_files(paper_rankings, paper_answers, reported) == CommandResult {
+      stdout: """
+        Reproduced. Every printed digit is matched by 2 of 720 combinations:
+
+        ties     empty  duplicates  averaging  gain         ideal
+        average  zero   keep-best   per-query  exponential  judged
+        average  zero   keep-all    per-query  exponential  judged
+
+        Under the corrected conventions (average, zero, keep-best, per-query, linear, judged):
+
+        method  metric  published  corrected
+        bm25    nDCG@3  0.460      0.505
+        bm25    MRR@2   0.567      0.567
+        dense   nDCG@3  0.476      0.467
+        dense   MRR@2   0.500      0.500
+
+        The winning method:
+
+        metric  published  corrected  winner
+        nDCG@3  dense      bm25       changes
+        MRR@2   bm25       bm25       same
+
+        Quirks that are enough to change the winner on their own:
+
+        quirk               metric  winner
+        --gain exponential  nDCG@3  dense
+
+        """,
+    }
+  })
+}

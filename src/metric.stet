@@ -56,7 +56,10 @@ pub fn Metric.label(self) -> Text {
 }
 
 pub fn scope_of(metrics: [Metric]) -> Scope {
-  Scope { has_map_at_k: metrics.any(metric => metric is :average_precision_at(_)) }
+  Scope {
+    has_ndcg: metrics.any(metric => metric is :ndcg(_)),
+    has_map_at_k: metrics.any(metric => metric is :average_precision_at(_)),
+  }
 }
 
 // Keeps only the choices that are for this metric.
@@ -90,8 +93,11 @@ pub fn Metric.credit(self, ranking: Ranking, formula: Formula, discounts: Discou
     :ndcg(cutoff) => {
       last_rank = cutoff else no_cutoff
       Credit {
-        earned: Fraction { top: dcg.earned(ranking, last_rank, discounts), bottom: nat(1) },
-        possible: dcg.possible(ranking, last_rank, discounts),
+        earned: Fraction {
+          top: dcg.earned(ranking, last_rank, formula.gain, discounts),
+          bottom: nat(1),
+        },
+        possible: dcg.possible(ranking, last_rank, formula.gain, formula.ideal, discounts),
       }
     }
   }

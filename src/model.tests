@@ -1,6 +1,6 @@
 // A slow, plain scorer, written from README.md's words. It lists every order of a query's hits.
 import big { Nat }
-import ./conventions { Conventions, Duplicates, Ties }
+import ./conventions { Conventions, Duplicates, Gain, Ties }
 import ./experiment { Grade, Hit, Query }
 import ./fraction { Fraction, nat, quotient }
 import ./metric { Metric }
@@ -138,6 +138,14 @@ const discounts: List<Text> = [
   "27023815442731974129410800345064229439864420231368",
 ]
 
+fn worth(grade: Grade, gain: Gain) -> Int {
+  match gain {
+    :linear => grade
+    :exponential => Int(2).pow(grade) - 1
+    :binary => min(grade, 1)
+  }
+}
+
 fn discounted(gains: [Int], k: Int) -> Nat {
   var sum = nat(0)
   for i, gain in gains.first_items(k) {
@@ -149,14 +157,16 @@ fn discounted(gains: [Int], k: Int) -> Nat {
 
 // Returns the nDCG of the top k times 10^30, to the nearest whole number.
 pub fn model_ndcg(queries: [Query], k: Int, conventions: Conventions) -> Nat? {
+  gain = conventions.formula.gain
   var top = Fraction.zero(), bottom = nat(0)
   for query in queries {
     if is_left_out(query, conventions) { continue }
     kept = kept_copies(query.hits, conventions.duplicates)
     each_order = orders(kept, conventions.ties)
-    gains = List.filled_by(kept.size, i => each_order.sum(order => Int(order[i])))
+    gains = List.filled_by(kept.size, i => each_order.sum(order => worth(order[i], gain)))
     earned = Fraction { top: discounted(gains, k), bottom: nat(each_order.size) }
-    possible = discounted(query.answer_grades.map(grade => Int(grade)).sorted().reversed(), k)
+    ideal = if conventions.formula.ideal == :judged { query.answer_grades } else { each_order[0] }
+    possible = discounted(ideal.map(grade => worth(grade, gain)).sorted().reversed(), k)
     if conventions.averaging == :pooled {
       top = top.plus(earned)
       bottom = bottom.add(possible)

@@ -13,8 +13,13 @@ data Ratio { top: Int, bottom: Int } where bottom > 0
 data Outcome { choices: List<Text>, scores: List<Ratio> }
 data Paper { methods: [Method], reported: [Reported] }
 
-const switches: List<Text> = ["ties", "empty", "duplicates", "averaging", "divisor"]
-const corrected_choices: List<Text> = ["average", "zero", "keep-best", "per-query", "all-correct"]
+const switches: List<Text> = [
+  "ties", "empty", "duplicates", "averaging", "gain", "ideal", "divisor",
+]
+
+const corrected_choices: List<Text> = [
+  "average", "zero", "keep-best", "per-query", "linear", "judged", "all-correct",
+]
 
 pub fn hundredths_of(top: Int, bottom: Int) -> Int { (200 * top + bottom) / (2 * bottom) }
 
@@ -53,7 +58,8 @@ fn scores_for(choices: [Text], outcomes: [Outcome]) -> List<Ratio> {
 // Takes a word for each switch, and keeps those of the switches that this table calls for.
 fn Paper.tried(self, words: [Text]) -> List<Text> {
   var kept = copy words[..4]
-  if @reports("MAP@") { kept.push(words[4]) }
+  if @reports("nDCG") { kept.extend(words[4..6]) }
+  if @reports("MAP@") { kept.push(words[6]) }
   kept
 }
 
@@ -63,7 +69,15 @@ fn Paper.reports(self, prefix: Str) -> Bool {
 
 fn Paper.outcome(self, conventions: Conventions) -> Outcome {
   Conventions { ties, empty, duplicates, averaging, formula } = conventions
-  names: List<Text> = [ties.name, empty.name, duplicates.name, averaging.name, formula.divisor.name]
+  names: List<Text> = [
+    ties.name,
+    empty.name,
+    duplicates.name,
+    averaging.name,
+    formula.gain.name,
+    formula.ideal.name,
+    formula.divisor.name,
+  ]
   Outcome {
     choices: @tried(names).map(name => name.replace("_", "-")),
     scores: @reported.map(cell => {

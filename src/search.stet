@@ -40,7 +40,10 @@ pub spec fn has_tried(trials: [Trial], conventions: Conventions) -> Bool {
 
 // A switch stays corrected unless the table reports a metric that it's for.
 pub spec fn should_try(formula: Formula, cells: [Cell]) -> Bool {
-  formula.divisor == :all_correct or any cell in cells { cell.metric is :average_precision_at(_) }
+  reports_ndcg = any cell in cells { cell.metric is :ndcg(_) }
+  reports_map_at_k = any cell in cells { cell.metric is :average_precision_at(_) }
+  (reports_ndcg or (formula.gain == :linear and formula.ideal == :judged))
+    and (reports_map_at_k or formula.divisor == :all_correct)
 }
 
 pub fn table_scope(cells: [Cell]) -> Scope {
