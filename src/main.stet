@@ -143,6 +143,10 @@ fn run_score(rankings: Path, answers: Path, options: Scoring) -> u8 {
     else fail BadInput { message: "{name} isn't {metric_names}" })
 
   metrics = if named.is_empty() { usual_metrics } else { named }
+  for metric in metrics {
+    if metric.places_problem(options.places) is some(message) { fail BadInput { message } }
+  }
+
   conventions = Conventions {
     ties: options.ties,
     empty: options.empty,

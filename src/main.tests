@@ -806,3 +806,19 @@ test "explain traces an nDCG to its gain, and blames that for the winner" with s
     }
   })
 }
+
+test "only an nDCG is refused for more than 20 digits after the point" with scenarios {
+  name = each("nDCG", "nDCG@3")
+  unit = each("", "%")
+  most = "0.{"5".repeat(20)}"
+  problem = "{name} can't have more than 20 digits after the point"
+  with_example(() => {
+    expect score_files(four_results, five_grades, "-m MAP -m {name} --places 21")
+      == refused(problem)
+    expect score_files(four_results, five_grades, "-m MAP@3 -m MRR@3 --places 21").exit_code == 0
+    expect explain_files(four_results, five_grades, "method {name}\nm {most}0{unit}\n")
+      == refused("table, line 2: {problem}")
+    reported = "method {name} MAP@3\nm {most}{unit} {most}0{unit}\n"
+    expect explain_files(four_results, five_grades, reported).exit_code == 1
+  })
+}

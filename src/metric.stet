@@ -55,6 +55,14 @@ pub fn Metric.label(self) -> Text {
   }
 }
 
+const max_ndcg_places = 20
+
+// Says why this metric can't be printed with so many digits after the point, if it can't.
+pub fn Metric.places_problem(self, places: Int) -> Text? {
+  if self is not :ndcg(_) or places <= max_ndcg_places { return none }
+  "{@label()} can't have more than {max_ndcg_places} digits after the point"
+}
+
 pub fn scope_of(metrics: [Metric]) -> Scope {
   Scope {
     has_ndcg: metrics.any(metric => metric is :ndcg(_)),

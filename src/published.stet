@@ -28,7 +28,12 @@ pub fn read_table(text: Str, method_names: [Text]) -> List<Cell> {
       if word == "-" { continue }
       printed =
         Printed.read(word) else fail bad_line(index, "{word} isn't a score like 0.35 or 35%")
-      cells.push(Cell { method, metric: columns[column], printed })
+      metric = columns[column]
+      if metric.places_problem(printed.style.places) is some(problem) {
+        fail bad_line(index, problem)
+      }
+
+      cells.push(Cell { method, metric, printed })
     }
   }
 
