@@ -22,6 +22,12 @@ pub fn Fraction.zero() -> Fraction { Fraction(0, 1) }
 
 // The sum is over the least common denominator, which keeps a long sum's numbers small.
 pub fn Fraction.plus(self, other: Fraction) -> Fraction {
+  if @top.is_zero() { return other }
+  if other.top.is_zero() { return self }
+  if @bottom == other.bottom {
+    return Fraction { top: @top.add(other.top), bottom: @bottom }
+  }
+
   common = @bottom.gcd(other.bottom)
   scale = exact_quotient(other.bottom, common)
   other_scale = exact_quotient(@bottom, common)

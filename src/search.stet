@@ -1,4 +1,5 @@
 // Tries every combination of conventions against a published table.
+import parallel
 import ./conventions { Averaging, Conventions, Duplicates, Empty, Formula, Scope, Ties }
 import ./discounts { Discounts }
 import ./experiment { Method }
@@ -105,7 +106,7 @@ fn try_ordering(
   claim result.all_distinct(trial => trial.conventions)
 
   rankings = methods.map(method => arrange_all(method.queries, ties, duplicates))
-  tallies = List.filled_by(cells.size, at => {
+  tallies = parallel.filled_by(cells.size, at => {
     cell = cells[at]
     tallies_by_formula(rankings[cell.method], cell.metric, formulas, discounts[at])
   })
