@@ -295,16 +295,13 @@ test "score prints the plain model's scores under any switches" (seed: u64) with
   })
 }
 
-// All that the two commands print under the corrected conventions, to 30 places. The matches and
-// their quirks may depend on the saved order, and nothing matches this table.
-fn corrected_output(drawn: Study) -> Text {
+// All that the two commands print under the corrected conventions, to so many places. The matches
+// and their quirks may depend on the saved order, and nothing matches this table.
+fn corrected_output(drawn: Study, metrics: Str, places: Int) -> Text {
   write_study(drawn)
-  scores = " 99.{"0".repeat(30)}".repeat(4)
-  write_file(
-    "table",
-    "method P@1 R@10 MRR MAP\n" + drawn.names.map(name => "{name}{scores}\n").join(""),
-  )
-  scored = run_command("score rankings answers --places 30")
+  scores = " 99.{"0".repeat(places)}".repeat(metrics.words().count())
+  write_file("table", "method {metrics}\n" + drawn.names.map(name => "{name}{scores}\n").join(""))
+  scored = run_command("score rankings answers --places {places} -m {metrics.replace(" ", " -m ")}")
   explained = run_command("explain rankings answers table")
   expect scored.exit_code == 0 and explained.exit_code == 1
   expect explained.stdout.contains("The winning method:")
@@ -312,12 +309,17 @@ fn corrected_output(drawn: Study) -> Text {
 }
 
 test "shuffling the files' lines changes no corrected score or winner" (seed: u64) with scenarios {
+  set_time_limit(120s)
   var rng = random.new(seed)
   drawn = Study.draw(edit rng, 40)
   var shuffled = copy drawn
   rng.shuffle(edit shuffled.saved)
   rng.shuffle(edit shuffled.judgments)
-  with_example(() => { expect corrected_output(shuffled) == corrected_output(drawn) })
+  with_example(() => {
+    for (metrics, places) in [("P@1 P@5 R@5 R@10 MRR MAP", 30), ("nDCG@3 nDCG MRR@2 MAP@5", 20)] {
+      expect corrected_output(shuffled, metrics, places) == corrected_output(drawn, metrics, places)
+    }
+  })
 }
 
 // Writes the model's scores under hidden conventions, with the rows in any order. Some scores are
