@@ -25,7 +25,7 @@ pub fn Fraction.plus(self, other: Fraction) -> Fraction {
   if @top.is_zero() { return other }
   if other.top.is_zero() { return self }
   if @bottom == other.bottom {
-    return Fraction { top: @top.add(other.top), bottom: @bottom }
+    return Fraction { top: @top.add(other.top), bottom: copy @bottom }
   }
 
   common = @bottom.gcd(other.bottom)

@@ -344,7 +344,8 @@ fn publish(
       }
 
       (top, bottom) = model_score(methods[method].queries, metric, hidden)
-      hundredths = hundredths_of(top, bottom) + if has_typos and rng.below(4) == 0 { 1 } else { 0 }
+      honest = if bottom == 0 { 0 } else { hundredths_of(top, bottom) }
+      hundredths = honest + if has_typos and rng.below(4) == 0 { 1 } else { 0 }
       reported.push(Reported { method, metric, hundredths })
       text.add(" {two_places(hundredths)}")
     }

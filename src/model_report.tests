@@ -9,7 +9,9 @@ import ./model { model_score }
 // One score of a published table, which has two places.
 pub data Reported { method: Size, metric: Metric, hundredths: Int }
 
-data Ratio { top: Int, bottom: Int } where bottom > 0
+// A bottom of 0 means that there's no score. That takes two quirks, `pooled` and `retrieved`, so it
+// never comes up among the winners.
+data Ratio { top: Int, bottom: Int } where bottom >= 0
 data Outcome { choices: List<Text>, scores: List<Ratio> }
 data Paper { methods: [Method], reported: [Reported] }
 
@@ -25,10 +27,13 @@ pub fn hundredths_of(top: Int, bottom: Int) -> Int { (200 * top + bottom) / (2 *
 
 pub fn two_places(hundredths: Int) -> Text { "{hundredths / 100}.{(hundredths % 100).zero_pad(2)}" }
 
-fn Ratio.rounded(self) -> Text { two_places(hundredths_of(@top, @bottom)) }
+fn Ratio.rounded(self) -> Text {
+  if @bottom == 0 { "-" } else { two_places(hundredths_of(@top, @bottom)) }
+}
 
 // Is positive if this is over half a step from the printed number, and 0 if it's exactly half.
 fn Ratio.excess(self, hundredths: Int) -> Int {
+  if @bottom == 0 { return 1 }
   (200 * @top - 2 * hundredths * @bottom).abs() - @bottom
 }
 
