@@ -63,16 +63,13 @@ pub fn Scope.formulas(self) -> List<Formula> {
   claim every formula: Formula { result.has(formula) == (formula.within(self) == formula) }
   claim result.all_distinct(formula => formula)
 
-  var formulas = List<Formula>()
-  for gain in Gain.all {
-    for ideal in Ideal.all {
-      for divisor in Divisor.all {
-        formulas.push_unique(Formula { gain, ideal, divisor }.within(self))
-      }
-    }
-  }
+  all = Gain.all.flat_map(gain => Ideal.all.flat_map(ideal => Divisor.all.map(divisor => Formula {
+    gain,
+    ideal,
+    divisor,
+  })))
 
-  formulas
+  all.filter(formula => formula.within(self) == formula)
 }
 
 pub data Conventions {

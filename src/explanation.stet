@@ -39,6 +39,12 @@ pub fn Explanation.new(methods: [Method], cells: [Cell]) -> Explanation {
 pub fn Explanation.is_reproduced(self) -> Bool {
   claim result == any conventions: Conventions { reproduces_table(conventions, @methods, @cells) }
 
+  prove every conventions: Conventions {
+    if reproduces_table(conventions, @methods, @cells) { not @matches.is_empty() }
+  } by {
+    search.untried_switches_hide_no_match(conventions, @methods, @cells)
+  }
+
   not @matches.is_empty()
 }
 

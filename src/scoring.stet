@@ -91,3 +91,22 @@ pub proof fn corrected_scores_ignore_order(a: [Query], b: [Query], metric: Metri
 
   ranking.reordered_queries_rank_alike(a, b)
 }
+
+// A switch changes no metric that it isn't for.
+pub proof fn other_switches_are_ignored(
+  queries: [Query],
+  metric: Metric,
+  a: Conventions,
+  b: Conventions,
+) {
+  require b == Conventions { ..a, formula: b.formula }
+  require if metric is :ndcg(_) {
+    a.formula.gain == b.formula.gain and a.formula.ideal == b.formula.ideal
+  }
+
+  require if metric is :average_precision_at(_) { a.formula.divisor == b.formula.divisor }
+
+  claim if score(queries, metric, a) returns x {
+    score(queries, metric, b) returns _ and score(queries, metric, b) == x
+  }
+}

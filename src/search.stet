@@ -39,20 +39,36 @@ pub spec fn has_tried(trials: [Trial], conventions: Conventions) -> Bool {
   any trial in trials { trial.conventions == conventions }
 }
 
+spec fn reports_ndcg(cells: [Cell]) -> Bool {
+  any cell in cells { cell.metric is :ndcg(_) }
+}
+
+spec fn reports_map_at_k(cells: [Cell]) -> Bool {
+  any cell in cells { cell.metric is :average_precision_at(_) }
+}
+
 // A switch stays corrected unless the table reports a metric that it's for.
 pub spec fn should_try(formula: Formula, cells: [Cell]) -> Bool {
-  reports_ndcg = any cell in cells { cell.metric is :ndcg(_) }
-  reports_map_at_k = any cell in cells { cell.metric is :average_precision_at(_) }
-  (reports_ndcg or (formula.gain == :linear and formula.ideal == :judged))
-    and (reports_map_at_k or formula.divisor == :all_correct)
+  (reports_ndcg(cells) or (formula.gain == :linear and formula.ideal == :judged))
+    and (reports_map_at_k(cells) or formula.divisor == :all_correct)
 }
 
 pub fn table_scope(cells: [Cell]) -> Scope {
-  claim every formula: Formula {
-    (formula.within(result) == formula) == should_try(formula, cells)
-  }
+  claim result.has_ndcg == reports_ndcg(cells) and result.has_map_at_k == reports_map_at_k(cells)
 
   scope_of(cells.map(cell => cell.metric))
+}
+
+// If a combination reproduces the table, so does the one with its untried switches corrected.
+pub proof fn untried_switches_hide_no_match(
+  conventions: Conventions,
+  methods: [Method],
+  cells: [Cell],
+) {
+  spec scope = Scope { has_ndcg: reports_ndcg(cells), has_map_at_k: reports_map_at_k(cells) }
+  spec tried = Conventions { ..conventions, formula: conventions.formula.within(scope) }
+  claim should_try(tried.formula, cells)
+  claim reproduces_table(tried, methods, cells) == reproduces_table(conventions, methods, cells)
 }
 
 pub fn try_all(methods: [Method], cells: [Cell]) -> List<Trial> {
@@ -82,7 +98,17 @@ pub fn try_all(methods: [Method], cells: [Cell]) -> List<Trial> {
   trials
 }
 
+spec fn are_discounts_for(discounts: [Discounts], methods: [Method], cells: [Cell]) -> Bool {
+  discounts.size == cells.size and every at, cell in cells {
+    cell.method < methods.size
+      and cell.metric.discounts_for(methods[cell.method].queries) returns _
+      and discounts[at] == cell.metric.discounts_for(methods[cell.method].queries)
+  }
+}
+
 fn discounts_by_cell(methods: [Method], cells: [Cell]) -> List<Discounts> {
+  claim are_discounts_for(result, methods, cells)
+
   cells.map(cell => cell.metric.discounts_for(methods[cell.method].queries))
 }
 
@@ -96,6 +122,7 @@ fn try_ordering(
   duplicates: Duplicates,
 ) -> List<Trial> {
   require cells.all(cell => cell.method < methods.size)
+  proved require are_discounts_for(discounts, methods, cells)
   proved require formulas.all_distinct(formula => formula)
   claim every c: Conventions {
     has_tried(result, c)
