@@ -1,12 +1,13 @@
 # Why the published score differs
 
 You have an experiment's saved rankings, but they don't give the scores that were published.
-`rescore` scores them under 120 combinations of conventions, lists every one that reproduces the
-table to its last printed digit, and shows whether the winner survives the corrected conventions.
+`rescore` scores them under 120 to 1,440 combinations of conventions, lists every one that reproduces
+the table to its last printed digit, and shows whether the winner survives the corrected conventions.
 
 The lab's old Python module, legacy/labeval.py, still joins the rankings to the correct answers, and
-`rescore` calls it for that. The metrics are rewritten, in exact fractions. The module and the
-experiment in example/ are both invented, and example/published.txt is what that module prints.
+`rescore` calls it for that. The metrics are rewritten, in exact fractions, or to 30 places for nDCG.
+The module and the experiment in example/ are both invented, and example/published.txt is what that
+module prints.
 
 ## Running it
 Building needs Python 3.11 or later and a C compiler. Keep rescore.foreign beside the program.
@@ -42,6 +43,39 @@ output couldn't be written. `explain` takes about 450 MB and 6 to 20 seconds for
 lines, in queries of up to 100,000 results. One tie of a million results takes half a minute, and
 several times that if half of them are correct.
 
+A table of nDCG@10, MRR@10 and MAP@100 over a million lines takes up to about 20 seconds on four
+cores, with 250 queries or 5,000. The time grows with the number of methods times that of queries.
+
+## A graded example
+example/graded-answers.txt grades the same correct answers from 1 to 3, and
+example/graded-published.txt is a table of the columns that papers print.
+
+    tmp/rescore explain example/rankings.txt example/graded-answers.txt example/graded-published.txt
+
+Among other things, that prints:
+
+    Reproduced. Every printed digit is matched by 2 of 1440 combinations:
+
+    ties        empty            duplicates  averaging  gain         ideal   divisor
+    file-order  zero             keep-best   per-query  exponential  judged  capped
+    file-order  skip-no-answers  keep-best   per-query  exponential  judged  capped
+
+    quirk               metric   winner
+    --ties file-order   MRR@10   bm25
+    --gain exponential  nDCG@10  votes
+
+So these switches give the published table:
+
+    tmp/rescore score example/rankings.txt example/graded-answers.txt -m nDCG@10 -m MRR@10 -m MAP@3 \
+      --ties file-order --gain exponential --divisor capped
+
+That prints:
+
+    method  nDCG@10  MRR@10  MAP@3
+    bm25    0.525    0.750   0.549
+    fusion  0.511    0.692   0.493
+    votes   0.508    0.729   0.354
+
 ## The files
 All three are UTF-8, with spaces or tabs between the fields, and lines that end in LF, CR LF or CR.
 The first two are TREC's formats.
@@ -54,6 +88,10 @@ The first two are TREC's formats.
 
 A line that the old module would misread is refused: one with a number like `1_0`, a `#` comment, or
 an invisible character, such as the byte-order mark that's left where two files were joined.
+
+When an nDCG is asked for, by `-m` or by a reported score, answers are also refused if they have a
+grade above 100, or two different grades above 0 for one query and document. The message names the
+first line at fault, which for a pair is the later one.
 
 ## Warnings
 Some mistakes can't be proved from the files, so both commands just warn of them, on standard error.
@@ -81,7 +119,8 @@ silence this warning, however many others are misspelled.
 
 These warnings follow the one on queries that are left out because the answers don't mention them.
 They go in the order that `score` lists the methods, and a method with both gets them in the order
-above. Refused rankings or answers get neither.
+above. Refused rankings or answers get neither, though the warnings do come before a refusal of grades
+that nDCG can't use.
 
 ## Metrics and conventions
 For each query, a metric is the credit that was earned over the credit that was possible.
@@ -91,7 +130,18 @@ For each query, a metric is the credit that was earned over the credit that was 
 | P@k | correct results in the top k | k |
 | R@k | correct results in the top k | the correct answers |
 | MRR | 1 / the rank of the first correct result | 1 |
+| MRR@k | the same, if that's in the top k | 1 |
 | MAP | the sum of the precision at each correct result | the correct answers |
+| MAP@k | that sum over the top k | the correct answers, or see `--divisor` |
+| nDCG | the sum of gain / log2(rank + 1) | that sum for the ideal ranking, highest gain first |
+| nDCG@k | that sum over the top k | that sum over the ideal ranking's top k |
+
+Names may be in either case. A document that's unlisted, or graded 0 or less, gains nothing, and a
+query where nothing is possible scores 0.
+
+Logarithms aren't fractions, so a method's nDCG is worked out to 50 places and then rounded to 30.
+That number is its score for digits, exact halves and winners, so a true 0.25 is exactly 0.25. An
+nDCG with more than 20 digits after the point is refused, in a table or by `--places`.
 
 The corrected conventions are in bold, and are the defaults.
 
@@ -100,26 +150,43 @@ The corrected conventions are in bold, and are the defaults.
 | `--ties` | **average** | the mean over every order of the results with equal scores |
 | | file-order | as they were saved |
 | | document-id | the greater id first, compared as text |
-| | best-case, worst-case | correct results first, or last |
+| | best-case, worst-case | higher grades first, or lower ones |
 | `--empty` | **zero** | a query with no results, or no correct answers, scores 0 |
 | | skip-no-results, skip-no-answers, skip-both | such queries are left out |
 | `--duplicates` | **keep-best** | a repeated document keeps its highest place, and the results below move up |
 | | keep-last | it keeps the line that was saved last |
 | | keep-all | every copy stays and earns credit, so a score can pass 1 |
 | `--averaging` | **per-query** | the mean of the queries' scores |
-| | pooled | all that was earned over all that was possible, which only changes R@k and MAP |
+| | pooled | all that was earned over all that was possible, which doesn't change P@k, MRR or MRR@k |
+| `--gain` | **linear** | a correct document gains its grade |
+| | exponential | it gains 2^grade − 1 |
+| | binary | it gains 1 |
+| `--ideal` | **judged** | the ideal ranking is built from all the query's answers |
+| | retrieved | it's built from the method's results at any rank, with every copy that `--duplicates` keeps |
+| `--divisor` | **all-correct** | MAP@k is out of the number of correct answers |
+| | capped | it's out of that or k, whichever is less |
+
+`--gain` and `--ideal` change only nDCG and nDCG@k, and `--divisor` only MAP@k, not plain MAP.
+`explain` tries and shows each only if the table reports a score that it's for, which a column of
+only `-` doesn't. That makes 120, 240, 720 or 1,440 combinations. Which queries `--empty` skips
+doesn't depend on `--ideal`.
 
 ## What's proved, and what's tested
-The proofs are about runs that finish, and don't rule out a crash. They start from the joined results
-and the table's cells, and stop before the findings are turned into text. They take each score as the
-program computes it. That it's the right score for its metric and conventions is only tested.
+The proofs are about runs that finish, and don't rule out a crash. They start from the joined
+results, their grades and the table's cells, and stop before the findings are turned into text. They
+take each score as the program computes it. That it's the right score for its metric and conventions
+is only tested.
 
 - **Digits.** A score counts as reproduced exactly when it's within half a step of the last printed
   digit. An exact half fits both neighbors (see NOTES.md), and any other score fits only one.
-- **Matches.** The matches are exactly the combinations whose scores reproduce the whole table, each
-  once. When `explain` has printed its whole report, it returns 0 exactly when there's one.
-- **Near misses.** The closest combinations are exactly those that miss the fewest scores, and a
-  combination's misses are exactly the scores that it doesn't reproduce.
+- **Switches.** `--gain`, `--ideal` and `--divisor` change no metric that they aren't for, and each is
+  tried exactly when the table reports one that it's for. A combination reproduces the table exactly
+  when it does with the untried switches corrected, so no match is hidden.
+- **Matches.** The matches are exactly the tried combinations whose scores reproduce the whole table,
+  each once. When `explain` has printed its whole report, it returns 0 exactly when any combination,
+  tried or not, reproduces it.
+- **Near misses.** The closest combinations are exactly the tried ones that miss the fewest scores,
+  and a combination's misses are exactly the scores that it doesn't reproduce.
 - **Ties.** Under the corrected conventions, no reordering of a query's joined results, tied or not,
   changes any score. That reordering a file's lines only reorders those results is just tested.
 - **Winners.** Of the methods that the table reports for a metric, the winners are exactly those
@@ -141,6 +208,9 @@ ties, repeats, empty queries, and ids such as `d9` and `d10`.
 - **The join, the metrics' formulas and the switches' meanings,** against a plain join and a model
   that lists the orders of each tie, for up to 12 results a query. Renaming documents or repeating
   results changes no corrected score, for up to five. `score` is also run with drawn switches.
+- **nDCG.** All 30 places are compared with that model's, and 20 with an evaluator in Python, on a
+  million lines with grades up to 100. Unless `keep-all` is combined with `judged`, it's never above
+  1, and an ideal ranking scores exactly 1, on drawn queries with up to 40 answers.
 - **Reading the table and printing the report.** Every word that `explain` prints, and its exit
   code, is compared with a plain model's, on drawn tables with gaps and typos.
 - **Printing the warnings.** Both commands' standard error is compared with a plain model's, on
@@ -155,7 +225,8 @@ ties, repeats, empty queries, and ids such as `d9` and `d10`.
 - **Refusing bad input,** by examples. Some 22,000 spellings of a score or a grade are also compared
   with a second parser, and every character that Unicode calls invisible is tried in an id.
 - **Time.** Fifteen shapes of query, each with 100,000 results, take at most 20 times as long to
-  score as a plain one.
+  score as a plain one. A table of nDCG@10, MRR@10 and MAP@100 over a million lines is traced in
+  under a minute, for two methods with 250 queries or 5,000.
 
 Each run checks that what Python returns has the right types, that no judged query has a score
 of NaN, and that the divisions which should be exact leave no remainder.
