@@ -44,7 +44,8 @@ lines, in queries of up to 100,000 results. One tie of a million results takes h
 several times that if half of them are correct.
 
 A table of nDCG@10, MRR@10 and MAP@100 over a million lines takes up to about 20 seconds on four
-cores, with 250 queries or 5,000. The time grows with the number of methods times that of queries.
+cores, with 250 queries or 5,000, and up to 100 methods. The time grows with the number of methods
+times that of queries.
 
 ## A graded example
 example/graded-answers.txt grades the same correct answers from 1 to 3, and
