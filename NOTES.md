@@ -1,9 +1,11 @@
 # Notes
 
 ## Open questions about the spec
-- **What's a pooled nDCG when nothing is possible in any query?** Each such query scores 0, but
-  pooling them divides 0 by 0. It's taken as no score, like a pooled MAP with no correct answers.
-  Under `--ideal retrieved`, that happens to a method that finds nothing correct.
+- **May `--brief` take several rows for one note?** The ticket folds all the rows of a note together,
+  but one row can then name combinations that aren't in the list, against rule 2. If a table needs
+  either `document-id` or `keep-last`, that row would say `any` for both ties and duplicates. Rule 2
+  is kept: just those notes take several rows, and the note is printed on each. The closest
+  combinations are treated alike, since the row would credit others with scores that they miss.
 
 ## Rules that must always hold
 1. A reported score counts as reproduced only when it rounds to every printed digit.
@@ -22,6 +24,10 @@
    answer, ranked ideally, scores exactly 1.
 10. `--gain` and `--ideal` change only nDCG and nDCG@k, and `--divisor` only MAP@k. So `explain`
     hides no match by leaving a switch untried, and rule 2 is about the switches that it tries.
+11. A row of `--brief` stands for every choice of one value from each of its cells. Together the rows
+    stand for exactly the combinations of the full list, each once and with its own note.
+12. `--brief` changes only the list of matches, or that of the closest combinations. The rest of the
+    report, the warnings and the exit code are the same with it as without.
 
 ## Other rules
 - Under the corrected conventions, a tie scores the mean of all its orders, an empty query scores 0,
@@ -53,9 +59,12 @@
 - A table is compared with exact scores, so one that prints a float's noise, at some 16 digits,
   won't be reproduced. An nDCG's exact score is its value rounded to 30 places, a half upward.
 - Where the conventions leave nothing to divide by, there's no score. It prints as `-`, and
-  reproduces nothing, not even 0.
+  reproduces nothing, not even 0. That includes a pooled nDCG where nothing is possible in any query.
 - Scores that the program prints round an exact half upward.
 - Only the methods that the table reports for a metric compete for it. The published winner goes by
   the printed numbers, and every other winner by exact scores.
 - The winner "changes" if no published winner still wins. If some do, but the winners aren't all
   the same, "the tie differs".
+- Where one note takes several rows of `--brief`, rows that differ in only one switch are folded, a
+  switch at a time from the last column to the first. No two of the rows that are left could be
+  folded together, though another split might have fewer.
