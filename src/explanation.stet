@@ -1,7 +1,10 @@
 // What the explain command finds, and then the report that puts it in words.
 import unicode
-import ./conventions { Conventions, corrected, is_quirk_of }
+import ./conventions {
+  Averaging, Conventions, Divisor, Duplicates, Empty, Gain, Ideal, Ties, corrected, is_quirk_of,
+}
 import ./experiment { Method }
+import ./folding { Row }
 import ./fraction { Fraction }
 import ./metric { Metric }
 import ./printed { gap }
@@ -138,17 +141,17 @@ fn Explanation.is_to_blame(self, blame: Blame) -> Bool {
     != :same
 }
 
-pub fn Explanation.text(self) -> Text {
-  finding = if @is_reproduced() { @match_section() } else { @near_miss_section() }
+pub fn Explanation.text(self, is_brief: Bool = false) -> Text {
+  finding = if @is_reproduced() { @match_section(is_brief) } else { @near_miss_section(is_brief) }
   var sections: List<Text> = [finding, @correction_section(), @winner_section()]
   if @quirk_section() is some(section) { sections.push(section) }
   sections.join("\n")
 }
 
-fn Explanation.match_section(self) -> Text {
+fn Explanation.match_section(self, is_brief: Bool) -> Text {
   heading =
     "Reproduced. Every printed digit is matched by {@matches.size} of {@trials.size} combinations:"
-  "{heading}\n\n{@combination_table(@matches, trial => @halfway_note(trial))}"
+  "{heading}\n\n{@combination_table(@matches, is_brief, trial => @halfway_note(trial))}"
 }
 
 fn Explanation.halfway_note(self, trial: Trial) -> Text {
@@ -162,13 +165,13 @@ fn Explanation.halfway_note(self, trial: Trial) -> Text {
   if names.is_empty() { "" } else { "exactly halfway: {names.join(", ")}" }
 }
 
-fn Explanation.near_miss_section(self) -> Text {
+fn Explanation.near_miss_section(self, is_brief: Bool) -> Text {
   heading = "Not reproduced. None of the {@trials.size} combinations matches every printed digit."
   closest = @closest()
   fewest = closest[0].misses(@cells).size
   if fewest == @cells.size { return "{heading}\nNone matches even one score.\n" }
 
-  table = @combination_table(closest, trial => @miss_note(trial))
+  table = @combination_table(closest, is_brief, trial => @miss_note(trial))
   "{heading}\nThe closest match {@cells.size - fewest} of the {@cells.size} scores:\n\n{table}"
 }
 
@@ -238,30 +241,33 @@ fn Explanation.name_of(self, cell: Cell) -> Text {
   "{@methods[cell.method].name} {cell.metric.label()}"
 }
 
-// A switch and its value, spelled as on the command line.
-data Switch { name: Text, value: Text }
+// A switch and its value, spelled as on the command line, and how many values it can have.
+data Switch { name: Text, value: Text, value_count: Size }
 
-fn Switch.new(name: Str, case_name: Str) -> Switch {
-  Switch { name, value: case_name.replace("_", "-") }
+fn Switch.new(name: Str, case_name: Str, value_count: Size) -> Switch {
+  Switch { name, value: case_name.replace("_", "-"), value_count }
 }
 
 // Returns the switches that are tried for this table.
 fn Explanation.switches(self, conventions: Conventions) -> List<Switch> {
   Conventions { ties, empty, duplicates, averaging, formula } = conventions
   var switches: List<Switch> = [
-    Switch("ties", ties.name),
-    Switch("empty", empty.name),
-    Switch("duplicates", duplicates.name),
-    Switch("averaging", averaging.name),
+    Switch("ties", ties.name, Ties.all.size),
+    Switch("empty", empty.name, Empty.all.size),
+    Switch("duplicates", duplicates.name, Duplicates.all.size),
+    Switch("averaging", averaging.name, Averaging.all.size),
   ]
 
   scope = table_scope(@cells)
   if scope.has_ndcg {
-    switches.push(Switch("gain", formula.gain.name))
-    switches.push(Switch("ideal", formula.ideal.name))
+    switches.push(Switch("gain", formula.gain.name, Gain.all.size))
+    switches.push(Switch("ideal", formula.ideal.name, Ideal.all.size))
   }
 
-  if scope.has_map_at_k { switches.push(Switch("divisor", formula.divisor.name)) }
+  if scope.has_map_at_k {
+    switches.push(Switch("divisor", formula.divisor.name, Divisor.all.size))
+  }
+
   switches
 }
 
@@ -272,14 +278,30 @@ fn Explanation.command_line(self, conventions: Conventions) -> Text {
   needed.map(switch => "--{switch.name} {switch.value}").join(" ")
 }
 
-fn Explanation.combination_table(self, trials: [Trial], note: fn(Trial) -> Text) -> Text {
-  var rows: List<List<Text>> = [@switches(corrected).map(switch => switch.name)]
-  for trial in trials {
-    var row = @switches(trial.conventions).map(switch => switch.value)
-    remark = note(trial)
-    if not remark.is_empty() { row.push(remark) }
-    rows.push(row)
+fn Explanation.combination_table(
+  self,
+  trials: [Trial],
+  is_brief: Bool,
+  note: fn(Trial) -> Text,
+) -> Text {
+  columns = @switches(corrected)
+  listed = trials.map(trial => Row {
+    cells: @switches(trial.conventions).map(switch => [switch.value]),
+    note: note(trial),
+  })
+
+  rows = if is_brief { folding.fold(listed, columns.size) } else { listed }
+  var lines: List<List<Text>> = [columns.map(switch => switch.name)]
+  for row in rows {
+    var line = List.filled_by(columns.size, at => cell_text(row.cells[at], columns[at]))
+    if not row.note.is_empty() { line.push(row.note) }
+    lines.push(line)
   }
 
-  unicode.format_table(rows, [])
+  unicode.format_table(lines, [])
+}
+
+// The values come in the order that they were tried, which is README.md's.
+fn cell_text(values: [Text], switch: Switch) -> Text {
+  if values.size == switch.value_count { "any" } else { values.join("/") }
 }

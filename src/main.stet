@@ -26,9 +26,13 @@ claim before Lab.join(rankings, answers) {
 // Finds out why a published score differs from the one that its saved rankings get.
 type Command =
   // find the conventions that reproduce a published table
-  | explain(rankings: cli.File, answers: cli.File, table: cli.File)
+  | explain(rankings: cli.File, answers: cli.File, table: cli.File, Explaining)
   // score the rankings under one set of conventions
   | score(rankings: cli.File, answers: cli.File, Scoring)
+
+data Explaining {
+  is_brief: Bool,  // fold the list of combinations into fewer rows
+}
 
 data Scoring {
   // P@k, R@k, MRR[@k], MAP[@k] or nDCG[@k], once for each column (P@5, R@5, MRR and MAP if none)
@@ -44,6 +48,7 @@ data Scoring {
 }
 
 Command is cli.Cli
+Explaining is cli.Cli { is_brief as "--brief" }
 
 Scoring is cli.Cli {
   metrics as "-m --metric NAME",
@@ -101,7 +106,7 @@ fn warn_of_doubts(loaded: Experiment) uses Stderr {
   }
 }
 
-fn run_explain(rankings: Path, answers: Path, table: Path) -> u8 {
+fn run_explain(rankings: Path, answers: Path, table: Path, options: Explaining) -> u8 {
   // The exit code says whether any combination reproduces the table that was read.
   claim if succeeds {
     any experiment.load(_, _) returned joined {
@@ -123,7 +128,7 @@ fn run_explain(rankings: Path, answers: Path, table: Path) -> u8 {
   cells = published.read_table(table_text, loaded.methods.map(method => method.name))
   graded = graded_for(cells.map(cell => cell.metric), loaded, answers_text)
   explanation = Explanation(graded.methods, cells)
-  io.write_stdout(explanation.text())
+  io.write_stdout(explanation.text(options.is_brief))
   if explanation.is_reproduced() { return 0 }
 
   warn_of_mark(:rankings, rankings_text)
@@ -168,7 +173,8 @@ fn run_score(rankings: Path, answers: Path, options: Scoring) -> u8 {
 fn main() -> u8 {
   command = cli.read<Command>("rescore") catch e { return cli.report(e) }
   match command {
-    :explain(rankings, answers, table) => run_explain(rankings.path(), answers.path(), table.path())
+    :explain(rankings, answers, table, options) =>
+      run_explain(rankings.path(), answers.path(), table.path(), options)
     :score(rankings, answers, options) => run_score(rankings.path(), answers.path(), options)
   } catch e {
     match e {

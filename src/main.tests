@@ -2,6 +2,7 @@ import random
 import server/scenarios { CommandResult, run_command, write_file }
 import ./helpers { combinations_for, every_combination }
 import ./model { model_score }
+import ./model_brief { check_folded_list }
 import ./model_report { Reported, expected_report, hundredths_of, two_places }
 import ./model_warnings { expected_warnings, rising_warning, unlisted_warning }
 import ./study { Study }
@@ -196,6 +197,7 @@ test "a file's own byte-order mark is ignored, and is named if the old module tr
     expect result.stderr
       == "rescore: the {name} begin with a byte-order mark, "
         + "which the old module reads as part of a query's id\n"
+    check_brief(result)
   })
 }
 
@@ -355,6 +357,19 @@ fn publish(
   reported
 }
 
+// Takes what `explain` gave without --brief. With it, only the list of combinations may differ.
+fn check_brief(full: CommandResult) {
+  brief = run_command("explain rankings answers table --brief")
+  var paragraphs = brief.stdout.split_text("\n\n").list()
+  if not full.stdout.contains("None matches even one score.") {
+    full_list = full.stdout.split_text("\n\n").list()[1]
+    check_folded_list(paragraphs[1], full_list)
+    paragraphs[1] = full_list
+  }
+
+  expect CommandResult { ..brief, stdout: paragraphs.join("\n\n") } == full
+}
+
 fn check_report(drawn: Study, metrics: [Metric], edit rng: random.Rng) {
   methods = drawn.methods()
   write_study(drawn)
@@ -362,6 +377,7 @@ fn check_report(drawn: Study, metrics: [Metric], edit rng: random.Rng) {
   result = run_command("explain rankings answers table")
   expect plain_lines(result.stdout) == expected
   expect result.exit_code == if expected[0].starts_with("Reproduced") { 0 } else { 1 }
+  check_brief(result)
 }
 
 test "the whole report is what the plain model says" (seed: u64) with scenarios {
@@ -522,6 +538,7 @@ test "both commands warn as the plain model does, and print what they otherwise 
     expect explained.stderr == expected_warnings(drawn)
     expect plain_lines(explained.stdout) == expected
     expect explained.exit_code == if expected[0].starts_with("Reproduced") { 0 } else { 1 }
+    check_brief(explained)
   })
 }
 
@@ -630,11 +647,11 @@ const paper_answers = """
 
   """
 
-fn explain_files(ranked: Str, judged: Str, reported: Str) -> CommandResult {
+fn explain_files(ranked: Str, judged: Str, reported: Str, switches: Str = "") -> CommandResult {
   write_file("r", ranked)
   write_file("a", judged)
   write_file("t", reported)
-  run_command("explain r a t")
+  run_command("explain r a t {switches}")
 }
 
 test "the divisor is tried only if the table reports a MAP@k" with scenarios {
@@ -823,5 +840,195 @@ test "only an nDCG is refused for more than 20 digits after the point" with scen
       == refused("table, line 2: {problem}")
     reported = "method {name} MAP@3\nm {most}{unit} {most}0{unit}\n"
     expect explain_files(four_results, five_grades, reported).exit_code == 1
+  })
+}
+
+const tied_rankings =
+  "q1 Q0 d1 1 9 m\nq1 Q0 d2 2 9 m\nq1 Q0 d3 3 7 m\nq2 Q0 d1 1 5 m\nq2 Q0 d2 2 4 m\n"
+
+const tied_answers = "q1 0 d2 1\nq1 0 d3 3\nq1 0 d4 2\nq2 0 d2 1\n"
+const two_results = "q1 Q0 d1 1 9 m\nq1 Q0 d2 2 8 m\n"
+
+test "--brief folds the matches, and still counts combinations" with scenarios {
+  reported = "method MRR MAP\nm 0.750 0.528\n"
+  with_example(() => {
+    expect explain_files(tied_rankings, tied_answers, reported, "--brief") == CommandResult {
+      stdout: """
+        Reproduced. Every printed digit is matched by 24 of 120 combinations:
+
+        ties                   empty  duplicates  averaging
+        document-id/best-case  any    any         per-query
+
+        Under the corrected conventions (average, zero, keep-best, per-query):
+
+        method  metric  published  corrected
+        m       MRR     0.750      0.625
+        m       MAP     0.528      0.486
+
+        The winning method:
+
+        metric  published  corrected  winner
+        MRR     m          m          same
+        MAP     m          m          same
+
+        """,
+    }
+  })
+}
+
+test "a switch that doesn't matter says any" with scenarios {
+  reported = "method MRR nDCG\nm 0.50 0.63\n"
+  with_example(() => {
+    expect explain_files(two_results, "q1 0 d2 1\n", reported, "--brief") == CommandResult {
+      stdout: """
+        Reproduced. Every printed digit is matched by 720 of 720 combinations:
+
+        ties  empty  duplicates  averaging  gain  ideal
+        any   any    any         any        any   any
+
+        Under the corrected conventions (average, zero, keep-best, per-query, linear, judged):
+
+        method  metric  published  corrected
+        m       MRR     0.50       0.50
+        m       nDCG    0.63       0.63
+
+        The winning method:
+
+        metric  published  corrected  winner
+        MRR     m          m          same
+        nDCG    m          m          same
+
+        """,
+    }
+  })
+}
+
+test "a folded cell's values are in README.md's order" with scenarios {
+  reported = "method  nDCG@3  MAP@2\nm       0.535   0.375\n"
+  with_example(() => {
+    expect explain_files(tied_rankings, tied_answers, reported, "--brief") == CommandResult {
+      stdout: """
+        Reproduced. Every printed digit is matched by 24 of 1440 combinations:
+
+        ties                   empty  duplicates  averaging  gain         ideal   divisor
+        file-order/worst-case  any    any         per-query  exponential  judged  capped
+
+        Under the corrected conventions (average, zero, keep-best, per-query, linear, judged, all-correct):
+
+        method  metric  published  corrected
+        m       nDCG@3  0.535      0.559
+        m       MAP@2   0.375      0.375
+
+        The winning method:
+
+        metric  published  corrected  winner
+        nDCG@3  m          m          same
+        MAP@2   m          m          same
+
+        """,
+    }
+  })
+}
+
+test "matches that rest on an exact half are folded apart from the others" with scenarios {
+  ranked = "q1 Q0 d1 1 9 m\nq1 Q0 d2 2 8 m\nq1 Q0 d3 3 5 m\nq1 Q0 d4 4 5 m\n"
+  reported = "method MRR\nm 0.3\n"
+  with_example(() => {
+    expect explain_files(ranked, "q1 0 d4 1\n", reported, "--brief") == CommandResult {
+      stdout: """
+        Reproduced. Every printed digit is matched by 120 of 120 combinations:
+
+        ties                           empty  duplicates  averaging
+        average/document-id/best-case  any    any         any
+        file-order/worst-case          any    any         any        exactly halfway: m MRR
+
+        Under the corrected conventions (average, zero, keep-best, per-query):
+
+        method  metric  published  corrected
+        m       MRR     0.3        0.3
+
+        The winning method:
+
+        metric  published  corrected  winner
+        MRR     m          m          same
+
+        """,
+    }
+  })
+}
+
+test "the closest combinations are folded by the scores that they miss" with scenarios {
+  reported = "method MRR MAP\nm 0.750 0.900\n"
+  with_example(() => {
+    expect explain_files(tied_rankings, tied_answers, reported, "--brief") == CommandResult {
+      exit_code: 1,
+      stdout: """
+        Not reproduced. None of the 120 combinations matches every printed digit.
+        The closest match 1 of the 2 scores:
+
+        ties                   empty  duplicates  averaging
+        document-id/best-case  any    any         per-query  m MAP is 0.528, not 0.900
+        document-id/best-case  any    any         pooled     m MAP is 0.542, not 0.900
+
+        Under the corrected conventions (average, zero, keep-best, per-query):
+
+        method  metric  published  corrected
+        m       MRR     0.750      0.625
+        m       MAP     0.900      0.486
+
+        The winning method:
+
+        metric  published  corrected  winner
+        MRR     m          m          same
+        MAP     m          m          same
+
+        """,
+    }
+  })
+}
+
+test "--brief has nothing to fold if no score is matched" with scenarios {
+  reported = "method MRR\nm 0.90\n"
+  with_example(() => {
+    expect explain_files(two_results, "q1 0 d2 1\n", reported, "--brief") == CommandResult {
+      exit_code: 1,
+      stdout: """
+        Not reproduced. None of the 120 combinations matches every printed digit.
+        None matches even one score.
+
+        Under the corrected conventions (average, zero, keep-best, per-query):
+
+        method  metric  published  corrected
+        m       MRR     0.90       0.50
+
+        The winning method:
+
+        metric  published  corrected  winner
+        MRR     m          m          same
+
+        """,
+    }
+  })
+}
+
+// The MRR is 0.5 if `a` loses its tie, or if only its last copy is kept. One row for all of those
+// would say `any` in every column, though 48 of the combinations give another score.
+test "--brief keeps rows apart where one would list combinations that don't belong" with scenarios {
+  ranked = "q Q0 a 1 9 m\nq Q0 b 2 9 m\nq Q0 a 3 1 m\nq Q0 a 1 1 n\n"
+  (score, note) = each(("1.00", ""), ("0.90", " n MRR is 1.00, not 0.90"))
+  with_example(() => {
+    result = explain_files(ranked, "q 0 a 1\n", "method MRR\nm 0.50\nn {score}\n", "--brief")
+    expect plain_lines(result.stdout.split_text("\n\n").list()[1]) == [
+      "ties empty duplicates averaging",
+      "average/file-order/best-case any keep-last any{note}",
+      "document-id/worst-case any any any{note}",
+    ]
+  })
+}
+
+test "score refuses --brief" with scenarios {
+  with_example(() => {
+    expect score_files(two_results, "q1 0 d2 1\n", "--brief")
+      == refused("unknown option --brief (see --help)")
   })
 }
