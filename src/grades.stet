@@ -1,28 +1,64 @@
 // The answers' grades. The old join only says right or wrong, which is enough for all but nDCG.
-import ./experiment { BadInput, Experiment, Grade, max_grade }
+import ./experiment { BadInput, Experiment, Grade, Grades, Hit, Method, Query, max_grade }
+
+type CorrectGrade = Grade where it > 0
+
+// Only the grades differ. The same results are correct, and there are as many correct answers.
+spec fn is_regraded_query(graded: Query, joined: Query) -> Bool {
+  graded.answer_grades.size == joined.answer_grades.size
+    and graded.hits.size == joined.hits.size
+    and every at, hit in graded.hits {
+      hit == Hit { ..joined.hits[at], grade: hit.grade }
+        and hit.is_correct() == joined.hits[at].is_correct()
+    }
+}
+
+spec fn is_regraded_method(graded: Method, joined: Method) -> Bool {
+  graded.name == joined.name
+    and graded.queries.size == joined.queries.size
+    and every at, query in graded.queries { is_regraded_query(query, joined.queries[at]) }
+}
+
+pub spec fn is_regraded(graded: Experiment, joined: Experiment) -> Bool {
+  graded == Experiment { ..joined, methods: graded.methods }
+    and graded.methods.size == joined.methods.size
+    and every at, method in graded.methods { is_regraded_method(method, joined.methods[at]) }
+}
 
 // Takes an experiment with the answers that it was loaded from, and fills in their grades.
 pub fn with_grades(take joined: Experiment, answers: Str) -> Experiment {
+  claim if succeeds { is_regraded(result, old joined) }
+
   graded = read_grades(answers)
   for at, id in joined.query_ids {
+    invariant is_regraded(joined, old joined)
+
     documents = graded.get(id) else continue  // The query has no correct answer.
-    grades = documents.values().sorted()
+    grades = documents.map((_, grade) => Grade(grade)).sorted()
     for edit method in joined.methods {
-      edit query = method.queries[at]
-      query.answer_grades = grades
-      for edit hit in query.hits {
-        if not hit.is_correct() { continue }
-        hit.grade = documents.get(hit.document) else panic("the join read the same answers")
-      }
+      invariant is_regraded(joined, old joined)
+
+      regrade(edit method.queries[at], grades, documents)
     }
   }
 
   joined
 }
 
+fn regrade(edit query: Query, grades: Grades, documents: Map<Text, CorrectGrade>) {
+  claim is_regraded_query(query, old query)
+
+  if grades.size != query.answer_grades.size { panic("the join counted the same answers") }
+  query.answer_grades = grades
+  for edit hit in query.hits {
+    if not hit.is_correct() { continue }
+    hit.grade = documents.get(hit.document) else panic("the join read the same answers")
+  }
+}
+
 // Returns the grades above 0, by query and then by document.
-fn read_grades(answers: Str) -> Map<Text, Map<Text, Grade>> {
-  var graded = Map<Text, Map<Text, Grade>>()
+fn read_grades(answers: Str) -> Map<Text, Map<Text, CorrectGrade>> {
+  var graded = Map<Text, Map<Text, CorrectGrade>>()
   for index, line in answers.lines() {
     if line.is_blank() { continue }
     [query, _, document, number] = line.words().list() else panic("the join accepted this line")
@@ -38,7 +74,7 @@ fn read_grades(answers: Str) -> Map<Text, Map<Text, Grade>> {
   graded
 }
 
-fn read_grade(number: Str) -> Grade? { Grade.of(try number.to_int()) }
+fn read_grade(number: Str) -> CorrectGrade? { CorrectGrade.of(try number.to_int()) }
 
 fn bad_line(index: Int, problem: Str) -> BadInput {
   BadInput { message: "answers, line {index + 1}: nDCG can't use {problem}" }

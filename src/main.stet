@@ -8,14 +8,14 @@ import ./conventions {
 }
 import ./experiment { BadInput, Experiment }
 import ./explanation { Explanation }
-import ./grades { with_grades }
+import ./grades { is_regraded, with_grades }
 import ./lab { Lab }
 import ./metric { Metric, metric_names, scope_of }
 import ./printed { Places, Style }
 import ./published
 import ./report
 import ./screen
-import ./search { reproduces_table }
+import ./search { reports_ndcg, reproduces_table }
 import ./warnings { warnings_for }
 
 // No text reaches the old join unless it has passed the screen.
@@ -107,12 +107,14 @@ fn warn_of_doubts(loaded: Experiment) uses Stderr {
 }
 
 fn run_explain(rankings: Path, answers: Path, table: Path, options: Explaining) -> u8 {
-  // The exit code says whether any combination reproduces the table that was read.
+  // The exit code says whether any combination reproduces the table that was read, from the joined
+  // results. Only their grades may change, and only if the table reports an nDCG.
   claim if succeeds {
     any experiment.load(_, _) returned joined {
       any graded_for(_, given, _) returned saved {
         any published.read_table(_, _) returned reported {
           given == joined
+            and (if reports_ndcg(reported) { is_regraded(saved, joined) } else { saved == joined })
             and (result == 0) == any conventions: Conventions {
               reproduces_table(conventions, saved.methods, reported)
             }

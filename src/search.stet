@@ -39,7 +39,7 @@ pub spec fn has_tried(trials: [Trial], conventions: Conventions) -> Bool {
   any trial in trials { trial.conventions == conventions }
 }
 
-spec fn reports_ndcg(cells: [Cell]) -> Bool {
+pub spec fn reports_ndcg(cells: [Cell]) -> Bool {
   any cell in cells { cell.metric is :ndcg(_) }
 }
 
