@@ -35,11 +35,7 @@ pub fn with_grades(take joined: Experiment, answers: Str) -> Experiment {
 
     documents = graded.get(id) else continue  // The query has no correct answer.
     grades = documents.map((_, grade) => Grade(grade)).sorted()
-    for edit method in joined.methods {
-      invariant is_regraded(joined, old joined)
-
-      regrade(edit method.queries[at], grades, documents)
-    }
+    for edit method in joined.methods { regrade(edit method.queries[at], grades, documents) }
   }
 
   joined
