@@ -77,6 +77,33 @@ That prints:
     fusion  0.511    0.692   0.493
     votes   0.508    0.729   0.354
 
+## A shorter list
+A table often can't tell many of the combinations apart. `explain --brief` folds the list of matches,
+or that of the closest combinations, and changes nothing else. example/mrr-published.txt has just one
+column of the first example's table.
+
+    tmp/rescore explain example/rankings.txt example/answers.txt example/mrr-published.txt --brief
+
+Among other things, that prints:
+
+    Reproduced. Every printed digit is matched by 8 of 120 combinations:
+
+    ties       empty                      duplicates          averaging
+    best-case  skip-no-results/skip-both  keep-best/keep-all  any
+
+A row stands for every choice of one value from each cell, and `any` is all of a switch's values. The
+heading still counts combinations. Rows are folded only if they have the same note, on exact halves or
+missed scores, or have none. They go in the order of their first combinations in the full list.
+
+The rows of a note become one, unless that would list a combination that doesn't belong. If a table
+needs either certain ties or `keep-last`, one row would say `any` for both, so there are two:
+
+```
+ties                          empty  duplicates  averaging
+average/file-order/best-case  any    keep-last   any
+document-id/worst-case        any    any         any
+```
+
 ## The files
 All three are UTF-8, with spaces or tabs between the fields, and lines that end in LF, CR LF or CR.
 The first two are TREC's formats.
@@ -185,9 +212,14 @@ is only tested.
   when it does with the untried switches corrected, so no match is hidden.
 - **Matches.** The matches are exactly the tried combinations whose scores reproduce the whole table,
   each once. When `explain` has printed its whole report, it returns 0 exactly when any combination,
-  tried or not, reproduces it.
+  tried or not, reproduces it from the joined results. Those are unchanged if the table reports no
+  nDCG. If it does, only their grades change, and the same results are correct. That each gets the
+  grade that the answers give it is only tested.
 - **Near misses.** The closest combinations are exactly the tried ones that miss the fewest scores,
   and a combination's misses are exactly the scores that it doesn't reproduce.
+- **Folding.** Given a list's rows, the folded ones stand for exactly the same combinations, with the
+  same notes, and folding puts none in two rows. Making those rows from the combinations, and
+  printing their cells, `any` included, is only tested.
 - **Ties.** Under the corrected conventions, no reordering of a query's joined results, tied or not,
   changes any score. That reordering a file's lines only reorders those results is just tested.
 - **Winners.** Of the methods that the table reports for a metric, the winners are exactly those
@@ -214,6 +246,9 @@ ties, repeats, empty queries, and ids such as `d9` and `d10`.
   1, and an ideal ranking scores exactly 1, on drawn queries with up to 40 answers.
 - **Reading the table and printing the report.** Every word that `explain` prints, and its exit
   code, is compared with a plain model's, on drawn tables with gaps and typos.
+- **`--brief`.** On those drawn tables, its list is read back and compared with the full one: the
+  cells, the notes, the order, and that a note has one row whenever one is exact. The rest of the
+  report, the warnings and the exit code are compared with a run without it.
 - **Printing the warnings.** Both commands' standard error is compared with a plain model's, on
   drawn files that are reordered and misspelled, for up to five results a query. Their standard
   output and exit codes are compared with a model that knows nothing of warnings. The built program
@@ -230,4 +265,5 @@ ties, repeats, empty queries, and ids such as `d9` and `d10`.
   under a minute, for two methods with 250 queries or 5,000.
 
 Each run checks that what Python returns has the right types, that no judged query has a score
-of NaN, and that the divisions which should be exact leave no remainder.
+of NaN, that adding grades leaves each query as many correct answers as the join counted, and that
+the divisions which should be exact leave no remainder.
