@@ -200,40 +200,42 @@ only `-` doesn't. That makes 120, 240, 720 or 1,440 combinations. Which queries 
 doesn't depend on `--ideal`.
 
 ## What's proved, and what's tested
-The proofs are about runs that finish, and don't rule out a crash. They start from the joined
-results, their grades and the table's cells, and stop before the findings are turned into text. They
-take each score as the program computes it. That it's the right score for its metric and conventions
-is only tested.
+The proofs cover the middle of the program. They start once the files have been read, from the
+table's scores and the *joined results*, which are each method's results marked right or wrong. They
+stop before the findings are turned into text. They take each score as the program computes it, so
+**that a score is right for its metric and conventions is only tested.** They're about runs that
+finish, and don't rule out a crash or a slow run.
 
-- **Digits.** A score counts as reproduced exactly when it's within half a step of the last printed
-  digit. An exact half fits both neighbors (see NOTES.md), and any other score fits only one.
-- **Switches.** `--gain`, `--ideal` and `--divisor` change no metric that they aren't for, and each is
-  tried exactly when the table reports one that it's for. A combination reproduces the table exactly
-  when it does with the untried switches corrected, so no match is hidden.
-- **Matches.** The matches are exactly the tried combinations whose scores reproduce the whole table,
-  each once. When `explain` has printed its whole report, it returns 0 exactly when any combination,
-  tried or not, reproduces it from the joined results. Those are unchanged if the table reports no
-  nDCG. If it does, only their grades change, and the same results are correct. That each gets the
-  grade that the answers give it is only tested.
+- **Digits.** A score counts as reproduced exactly when it rounds to every printed digit. An exact
+  half may round either way, so 0.125 fits both 0.12 and 0.13.
+- **Switches.** `--gain`, `--ideal` and `--divisor` change only the metrics that they're for. Each is
+  tried exactly when the table reports such a metric, and leaving one untried hides no match.
+- **Matches.** Every tried combination that reproduces the whole table is a match, once, and no other
+  is.
+- **Exit code.** Once `explain` has printed its report, it returns 0 exactly when some combination,
+  tried or not, reproduces the table from the joined results. Nothing in those is changed first,
+  except that grades are added if the table reports an nDCG, which leaves the same results correct.
+  That the grades are the answers' own, in the ideal ranking too, is only tested.
 - **Near misses.** The closest combinations are exactly the tried ones that miss the fewest scores,
   and a combination's misses are exactly the scores that it doesn't reproduce.
-- **Folding.** Given a list's rows, the folded ones stand for exactly the same combinations, with the
-  same notes, and folding puts none in two rows. Making those rows from the combinations, and
-  printing their cells, `any` included, is only tested.
-- **Ties.** Under the corrected conventions, no reordering of a query's joined results, tied or not,
-  changes any score. That reordering a file's lines only reorders those results is just tested.
-- **Winners.** Of the methods that the table reports for a metric, the winners are exactly those
-  whose score none exceeds, whether by the printed numbers or under any combination. Someone wins
-  unless nobody has a score. Two sets of winners are called the same exactly when they are, and
-  otherwise the winner "changes" exactly when they have no method in common.
-- **Quirks.** A quirk is blamed for a metric exactly when a match has it, and it gives other winners
-  with everything else corrected.
-- **Warnings.** Given a method's joined results, each of the two warnings is found once exactly when
-  its rule says so, in that order and with the right N and M. A method whose results are all saved
-  best first is never said to rise. Which results the answers list comes from the join, and is only
-  tested. The code that prints these warnings can't write to standard output, or return an error.
-- **Input.** No text reaches the old join unless it has passed the screen for lines that the join
-  would misread. What that screen refuses is only tested.
+- **Folding.** `--brief`'s folding loses, adds and repeats no combination, and changes no note. That
+  it's given the right list, that the list gets shorter, and that the cells are printed rightly, `any`
+  included, is only tested.
+- **Ties.** Under the corrected conventions, reordering a query's joined results, tied or not, changes
+  no score. That shuffling a file's lines does no more than reorder those results is only tested.
+- **Winners.** Of the methods that the table reports for a metric, the winners are exactly those with
+  the highest score, whether by the printed numbers or under a tried combination. Someone wins unless
+  nobody has a score. Two sets of winners are called the "same" exactly when they are. Otherwise the
+  winner "changes" exactly when they have no method in common.
+- **Quirks.** A quirk is one switch's value that isn't the corrected one. It's blamed for a metric
+  exactly when a match has it, and that quirk alone gives winners that differ from the corrected
+  ones. Making or breaking a shared win counts.
+- **Warnings.** The warnings on rising scores and on ids are each found once for a method, exactly
+  when their rules say so, in that order and with the right N and M. A method whose results are all
+  saved best first is never said to rise. The code that prints them can't write to standard output,
+  or return an error. Finding which queries and results the answers list is only tested.
+- **Input.** Rankings and answers reach the old module's join only after passing the check for lines
+  that it would misread. That the check catches those lines is only tested.
 
 The rest is only tested. A drawn experiment has two to four methods and up to four queries, with
 ties, repeats, empty queries, and ids such as `d9` and `d10`.
