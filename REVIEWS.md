@@ -52,3 +52,54 @@ Each follows the written rules, but can mislead with nothing on standard error. 
   the last word gain a method, `vot`, which `explain` doesn't show. It just misses votes' scores.
 - **Percentages without `%` get no hint.** Papers often print 47.5 for 0.475. The report says "None
   matches even one score", and shows the corrected score as 0.5.
+
+## 2027-01-08, again, at 9e1a1a5
+No wrong score, match, winner or exit code was found. Another kind of input is far too slow. The code
+hasn't changed, so both bugs above are still open.
+
+### What was tried
+- 600 drawn experiments with ties too large to list: up to 300 results a query, 33 queries, shuffled
+  lines, and methods with names like `-`, `MAP`, `any` and `0.5`. A new evaluator in floats printed all
+  eight metrics under drawn switches, to 2, 3, 4 or 9 places. `explain` listed those switches every time.
+- Every Unicode space at the end of a line in each file, with an nDCG. A table's byte-order mark before
+  a blank line or an indent, odd scores and cutoffs, repeated switches, a folder, gzip and UTF-16.
+- The call to Python: a stray labeval.py, a wrong or empty environment, a moved program, a missing
+  rescore.foreign, closed standard input and error, and 16 runs at once. A signal leaves no Python
+  running. If Python is killed or runs out of memory, the exit code is 101, which README.md doesn't list.
+- Thirteen shapes of a million lines, with up to 1,000 methods, a million queries or 39 columns. Also 21
+  million lines (211 s, 8.8 GB), and a file of 2.5 GB. Memory here includes Python's process.
+
+### Bugs
+**3. Many queries take minutes and gigabytes, even if no method ranked them.** This is 20 methods that
+were run on 50 queries, with the answers of the whole collection. The rankings have 10,000 lines.
+
+    awk 'BEGIN { for (m = 1; m <= 20; m++) for (q = 1; q <= 50; q++) for (d = 1; d <= 10; d++)
+      print q, "Q0", d, d, -d, "m" m }' > rankings
+    awk 'BEGIN { for (q = 1; q <= 500000; q++) print q, 0, q % 10 + 1, 1 }' > answers
+    python3 legacy/labeval.py rankings answers > table
+    time rescore explain rankings answers table
+
+- Right: a few seconds, since a query with no results earns nothing under any convention. The old
+  module takes 2 s and 210 MB on these files.
+- Seen, on four cores: 105 s and 3 GB. With a table of nDCG@10, MRR@10 and MAP@100, 144 and 156 s.
+  `score` took 64 s. With only the first 50 answers, `explain` takes under a second.
+- README.md does say that the time grows with methods times queries. It doesn't say that unranked
+  queries count, or that memory grows too.
+- Short queries also break README.md's figures for a million lines, about 20 s and 450 MB. With those
+  three columns, a million queries of one result took 92 and 97 s, and 1.2 GB. And 100 methods with
+  5,000 queries of two results, a size that it names, took 32 to 41 s.
+
+### For the owner to decide
+Each follows the written rules, but can mislead with nothing on standard error.
+- **Rounding alone can make the winner "change".** With example/, give a P@5 of `0.4` for votes and
+  `0.425` for fusion. The corrected conventions reproduce both, and the published and corrected columns
+  are identical. Yet the winner "changes" from fusion to votes, and three quirks are listed, because
+  votes' 0.433 has fewer digits. Should the report say when a verdict comes only from rounding?
+- **Different whole-number scores can tie,** since they're read as 64-bit floats. That can happen with
+  times in nanoseconds. A correct result at 1700000000000000100, above a wrong one at
+  1700000000000000000, has an MRR of 0.750, not 1.
+- **A run whose order is only in RANK gets no warning.** With every SCORE in example/ set to 0, all the
+  results tie, and bm25's MAP is 0.456, not 0.531.
+- **The old module's own scores aren't reproduced if they're pasted unrounded.** Printed as `evaluate`
+  returns them for example/, 4 of the 12 miss, and the exit code is 1. The near misses do show that
+  only the 16th digit differs.
