@@ -1,11 +1,7 @@
 # Notes
 
 ## Open questions about the spec
-- **May `--brief` take several rows for one note?** The ticket folds all the rows of a note together,
-  but one row can then name combinations that aren't in the list, against rule 2. If a table needs
-  either `document-id` or `keep-last`, that row would say `any` for both ties and duplicates. Rule 2
-  is kept: just those notes take several rows, and the note is printed on each. The closest
-  combinations are treated alike, since the row would credit others with scores that they miss.
+None.
 
 ## Rules that must always hold
 1. A reported score counts as reproduced only when it rounds to every printed digit.
@@ -49,6 +45,7 @@
   an unusual space or an invisible character. Zero-width joiners and invisible marks, such as
   variation selectors, are allowed in an id that has a visible character outside ASCII, since some
   scripts spell with them.
+- White space at the end of a line is accepted, which there means spaces, tabs and form feeds.
 - There are no comments. A line of rankings or answers that begins with `#` is refused.
 - Saved scores tie when they're the same 64-bit float, so `1e999` ties with `2e999`. An infinite
   score is allowed. NaN isn't, except in a query that's left out because the answers don't mention it.
@@ -65,6 +62,6 @@
   the printed numbers, and every other winner by exact scores.
 - The winner "changes" if no published winner still wins. If some do, but the winners aren't all
   the same, "the tie differs".
-- Where one note takes several rows of `--brief`, rows that differ in only one switch are folded, a
-  switch at a time from the last column to the first. No two of the rows that are left could be
-  folded together, though another split might have fewer.
+- `--brief` may take several rows for one note, and they needn't be the fewest. Rows that differ in
+  only one switch are folded, a switch at a time from the last column to the first, so no two of the
+  rows that are left could be folded together.

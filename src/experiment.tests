@@ -68,6 +68,12 @@ test "a character that can't be seen is refused, wherever it is in a line" {
   }
 }
 
+test "white space at the end of a line is accepted, a form feed included" {
+  end = each(" ", "\t", "\u{c}", " \u{c}\t")
+  expect load("q Q0 a 1 1 m{end}\n{end}\n", "q 0 a 1{end}\n{end}\n")
+    == load("q Q0 a 1 1 m", "q 0 a 1")
+}
+
 test "an id isn't taken for another that looks just like it" {
   (char, code) = each(("\u{fe0f}", "FE0F"), ("\u{3164}", "3164"), ("\u{200d}", "200D"))
   expect refusal("q Q0 d1 1 1 m", "q 0 d1{char} 1")
