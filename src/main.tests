@@ -4,7 +4,7 @@ import ./helpers { combinations_for, every_combination }
 import ./model { model_score }
 import ./model_brief { check_folded_list }
 import ./model_report { Reported, expected_report, hundredths_of, two_places }
-import ./model_warnings { expected_warnings, rising_warning, unlisted_warning }
+import ./model_warnings { expected_warnings, rising_warning, tied_warning, unlisted_warning }
 import ./study { Study }
 
 const rankings: [u8] = embed "../example/rankings.txt"
@@ -512,6 +512,42 @@ test "scores that are the same float neither rise nor fall" with scenarios {
       == CommandResult { stdout: "method  MRR\nm       0.750\n" }
     expect score_mrr("q Q0 c 1 -1 m\nq Q0 b 2 {high} m\nq Q0 a 3 {low} m\n", "q 0 a 1\n")
       == CommandResult { stdout: "method  MRR\nm       0.750\n", stderr: rising_warning("m", 1, 1) }
+  })
+}
+
+test "a run whose order is only in RANK is warned of" with scenarios {
+  with_example(() => {
+    expect score_mrr("q1 Q0 d1 1 0 m\nq1 Q0 d2 2 0 m\n", "q1 0 d1 1\n")
+      == CommandResult { stdout: "method  MRR\nm       0.750\n", stderr: tied_warning("m") }
+  })
+}
+
+test "different scores in other queries, or in one that's left out, don't silence that warning"
+    with scenarios {
+  ranked = "q1 Q0 d1 1 1 m\nq1 Q0 d2 2 1.0 m\nq2 Q0 d1 1 7 m\nq9 Q0 d1 1 2 m\nq9 Q0 d2 2 1 m\n"
+  with_example(() => {
+    expect explain_files(ranked, "q1 0 d1 1\nq2 0 d1 1\n", "method MRR\nm 0.875\n", "--brief")
+      == CommandResult {
+        stdout: """
+          Reproduced. Every printed digit is matched by 24 of 120 combinations:
+
+          ties     empty  duplicates  averaging
+          average  any    any         any
+
+          Under the corrected conventions (average, zero, keep-best, per-query):
+
+          method  metric  published  corrected
+          m       MRR     0.875      0.875
+
+          The winning method:
+
+          metric  published  corrected  winner
+          MRR     m          m          same
+
+          """,
+        stderr: "rescore: left out 1 query that the answers don't mention, starting with q9\n"
+          + tied_warning("m"),
+      }
   })
 }
 

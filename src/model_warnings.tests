@@ -7,6 +7,11 @@ pub fn rising_warning(method: Str, rising: Int, varied: Int) -> Text {
     + "but a higher score ranks first; they may be distances, or RANK and SCORE may be swapped\n"
 }
 
+pub fn tied_warning(method: Str) -> Text {
+  "rescore: {method}'s results all tie in every query; "
+    + "RANK is ignored, so their order must be in SCORE\n"
+}
+
 pub fn unlisted_warning(method: Str) -> Text {
   "rescore: the answers list none of {method}'s results; "
     + "the two files may spell their ids differently\n"
