@@ -555,6 +555,7 @@ test "both commands warn as the plain model does, and print what they otherwise 
     with scenarios {
   var rng = random.new(seed)
   var drawn = Study.draw(edit rng, 5)
+  if rng.below(2) == 0 { drawn.flatten(edit rng) }
   drawn.reorder(edit rng)
   drawn.misspell(edit rng)
   if rng.below(3) == 0 { drawn.leave_out_a_query(edit rng) }

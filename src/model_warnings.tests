@@ -27,9 +27,10 @@ pub fn expected_warnings(study: Study) -> Text {
   }
 
   for method in study.names {
-    var varied = 0, rising = 0
+    var varied = 0, rising = 0, most_documents = 0
     for query in mentioned {
       lines = study.saved.filter(line => line.method == method and line.query == query)
+      most_documents = max(most_documents, Set.of(lines.map(line => line.document)).size)
       if Set.of(lines.map(line => line.level)).size < 2 { continue }
       var has_fallen = false
       for at in 1..lines.size {
@@ -41,6 +42,7 @@ pub fn expected_warnings(study: Study) -> Text {
     }
 
     if rising > varied - rising { text.add(rising_warning(method, rising, varied)) }
+    if varied == 0 and most_documents >= 2 { text.add(tied_warning(method)) }
 
     ranked =
       study.saved.filter(line => line.method == method).map(line => (line.query, line.document))

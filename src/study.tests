@@ -93,6 +93,23 @@ pub fn Study.reorder(edit self, edit rng: Rng) {
   )
 }
 
+// Some methods give each query a single score, or do that for all but one query.
+pub fn Study.flatten(edit self, edit rng: Rng) {
+  for method in copy @names {
+    if rng.below(2) == 0 { continue }
+    spared = rng.below(2 * @queries.size)
+    for at, query in copy @queries {
+      if at == spared { continue }
+      level = rng.below(spellings.size)
+      for edit line in @saved {
+        if line.method != method or line.query != query { continue }
+        line.level = level
+        line.score = pick(edit rng, spellings[level])
+      }
+    }
+  }
+}
+
 // Some methods spell their documents in a way that the answers don't, on every line or all but one.
 pub fn Study.misspell(edit self, edit rng: Rng) {
   for method in copy @names {
