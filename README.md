@@ -136,6 +136,14 @@ for ties, and RANK isn't read. If more than half of those queries rise:
 This goes by the order of the lines. So backward scores in a shuffled file go unnoticed, and a good
 file that was saved worst first is warned of.
 
+**An order that's only in RANK.** Take a method's lines for the queries that the answers mention. If
+no query has two different scores, and some query has two different documents:
+
+    rescore: METHOD's results all tie in every query; RANK is ignored, so their order must be in SCORE
+
+Scores compare as they do for ties. One query with two different scores is enough to silence this
+warning, however many others are all ties.
+
 **Ids that don't meet.** Ids are compared byte for byte, so `D01` isn't `d01`, and `é` as one
 character isn't `e` with an accent. If none of a method's lines has a query and document that the
 answers list together, at any grade:
@@ -146,7 +154,7 @@ That includes a method whose queries the answers never mention. One id that meet
 silence this warning, however many others are misspelled.
 
 These warnings follow the one on queries that are left out because the answers don't mention them.
-They go in the order that `score` lists the methods, and a method with both gets them in the order
+They go in the order that `score` lists the methods, and a method with two gets them in the order
 above. Refused rankings or answers get neither, though the warnings do come before a refusal of grades
 that nDCG can't use.
 
@@ -230,10 +238,11 @@ finish, and don't rule out a crash or a slow run.
 - **Quirks.** A quirk is one switch's value that isn't the corrected one. It's blamed for a metric
   exactly when a match has it, and that quirk alone gives winners that differ from the corrected
   ones. Making or breaking a shared win counts.
-- **Warnings.** The warnings on rising scores and on ids are each found once for a method, exactly
-  when their rules say so, in that order and with the right N and M. A method whose results are all
-  saved best first is never said to rise. The code that prints them can't write to standard output,
-  or return an error. Finding which queries and results the answers list is only tested.
+- **Warnings.** The warnings on rising scores, on results that all tie and on ids are each found once
+  for a method, exactly when their rules say so, in that order and with the right N and M. A method
+  whose results are all saved best first is never said to rise. The code that prints them can't write
+  to standard output, or return an error. Finding which queries and results the answers list is only
+  tested.
 - **Input.** Rankings and answers reach the old module's join only after passing the check for lines
   that it would misread. That the check catches those lines is only tested.
 
@@ -252,7 +261,7 @@ ties, repeats, empty queries, and ids such as `d9` and `d10`.
   cells, the notes, the order, and that a note has one row whenever one is exact. The rest of the
   report, the warnings and the exit code are compared with a run without it.
 - **Printing the warnings.** Both commands' standard error is compared with a plain model's, on
-  drawn files that are reordered and misspelled, for up to five results a query. Their standard
+  drawn files that are tied, reordered and misspelled, for up to five results a query. Their standard
   output and exit codes are compared with a model that knows nothing of warnings. The built program
   is also tried on a million backward lines, and with a standard error that can't be written.
 - **Shuffling the lines of the files** changes no corrected score or winner in either command, for

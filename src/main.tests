@@ -509,7 +509,7 @@ test "scores that are the same float neither rise nor fall" with scenarios {
   (low, high) = each(("1e999", "2e999"), ("1e-400", "2e-400"), ("-0.0", "0"))
   with_example(() => {
     expect score_mrr("q Q0 a 1 {low} m\nq Q0 b 2 {high} m\n", "q 0 a 1\n")
-      == CommandResult { stdout: "method  MRR\nm       0.750\n" }
+      == CommandResult { stdout: "method  MRR\nm       0.750\n", stderr: tied_warning("m") }
     expect score_mrr("q Q0 c 1 -1 m\nq Q0 b 2 {high} m\nq Q0 a 3 {low} m\n", "q 0 a 1\n")
       == CommandResult { stdout: "method  MRR\nm       0.750\n", stderr: rising_warning("m", 1, 1) }
   })
@@ -548,6 +548,21 @@ test "different scores in other queries, or in one that's left out, don't silenc
         stderr: "rescore: left out 1 query that the answers don't mention, starting with q9\n"
           + tied_warning("m"),
       }
+  })
+}
+
+test "one query with two different scores silences it, even for one document" with scenarios {
+  ranked = "q1 Q0 d1 1 0 m\nq1 Q0 d2 2 0 m\nq2 Q0 d1 1 2 m\nq2 Q0 {each("d1", "d2")} 2 1 m\n"
+  with_example(() => {
+    expect score_mrr(ranked, "q1 0 d1 1\nq2 0 d1 1\n")
+      == CommandResult { stdout: "method  MRR\nm       0.875\n" }
+  })
+}
+
+test "copies of one document don't need an order" with scenarios {
+  with_example(() => {
+    expect score_mrr("q1 Q0 d1 1 0 m\nq1 Q0 d1 2 0 m\nq2 Q0 d2 1 0 m\n", "q1 0 d1 1\nq2 0 d2 1\n")
+      == CommandResult { stdout: "method  MRR\nm       1.000\n" }
   })
 }
 

@@ -64,6 +64,7 @@ pub fn warnings_for(method: Method) -> List<Warning> {
   var found = List<Warning>()
   trend = trend_of(method.queries)
   if 2 * trend.rising > trend.varied { found.push(:scores_rise(trend)) }
+  if trend.varied == 0 and method.queries.any(query => has_rivals(query)) { found.push(:all_tied) }
   if not method.queries.any(query => has_listed_hit(query)) { found.push(:nothing_listed) }
   found
 }
@@ -78,6 +79,10 @@ fn trend_of(queries: [Query]) -> Trend {
 fn is_varied(query: Query) -> Bool { query.hits.any(hit => hit.level != query.hits[0].level) }
 
 fn never_falls(query: Query) -> Bool { query.hits.map(hit => hit.level).is_sorted() }
+
+fn has_rivals(query: Query) -> Bool {
+  query.hits.any(hit => hit.document != query.hits[0].document)
+}
 
 fn has_listed_hit(query: Query) -> Bool { query.hits.any(hit => hit.is_listed) }
 
