@@ -325,7 +325,7 @@ test "shuffling the files' lines changes no corrected score or winner" (seed: u6
 }
 
 // Writes the model's scores under hidden conventions, with the rows in any order. Some scores are
-// left out, and in some tables a few are mistyped.
+// left out. In some tables a few are mistyped, and in some they have different numbers of places.
 fn publish(
   methods: [experiment.Method],
   metrics: [Metric],
@@ -334,6 +334,7 @@ fn publish(
   combinations = combinations_for(metrics)
   hidden = combinations[rng.below(combinations.size)]
   has_typos = rng.below(2) == 0
+  is_uneven = rng.below(2) == 0
   var order = List.filled_by(methods.size, at => at), reported = List<Reported>()
   var text = "method {metrics.map(metric => metric.label()).join(" ")}"
   rng.shuffle(edit order)
@@ -346,10 +347,12 @@ fn publish(
       }
 
       (top, bottom) = model_score(methods[method].queries, metric, hidden)
-      honest = if bottom == 0 { 0 } else { hundredths_of(top, bottom) }
-      hundredths = honest + if has_typos and rng.below(4) == 0 { 1 } else { 0 }
-      reported.push(Reported { method, metric, hundredths })
-      text.add(" {two_places(hundredths)}")
+      places = if is_uneven { rng.below(3) } else { 2 }
+      var cell = Reported { method, metric, hundredths: 0, places }
+      if bottom > 0 { cell = cell.showing(top, bottom) }
+      if has_typos and rng.below(4) == 0 { cell.hundredths += cell.step() }
+      reported.push(cell)
+      text.add(" {cell.text()}")
     }
   }
 

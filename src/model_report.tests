@@ -6,8 +6,21 @@ import ./helpers { combinations_for }
 import ./metric { Metric }
 import ./model { model_score }
 
-// One score of a published table, which has two places.
-pub data Reported { method: Size, metric: Metric, hundredths: Int }
+// One score of a published table, which has up to two places.
+pub data Reported { method: Size, metric: Metric, hundredths: Int, places: Int = 2 }
+
+// How many hundredths its last digit is worth.
+pub fn Reported.step(self) -> Int { [100, 10, 1][@places] }
+
+pub fn Reported.text(self) -> Text {
+  full = two_places(@hundredths)
+  full[..full.size - [3, 1, 0][@places]]
+}
+
+// The same cell, but with this score rounded to its places.
+pub fn Reported.showing(self, top: Int, bottom: Int) -> Reported {
+  Reported { ..self, hundredths: hundredths_of(top, bottom * @step()) * @step() }
+}
 
 // A bottom of 0 means that there's no score. That takes two quirks, `pooled` and `retrieved`, so it
 // never comes up among the winners.
@@ -27,14 +40,14 @@ pub fn hundredths_of(top: Int, bottom: Int) -> Int { (200 * top + bottom) / (2 *
 
 pub fn two_places(hundredths: Int) -> Text { "{hundredths / 100}.{(hundredths % 100).zero_pad(2)}" }
 
-fn Ratio.rounded(self) -> Text {
-  if @bottom == 0 { "-" } else { two_places(hundredths_of(@top, @bottom)) }
+fn Ratio.rounded(self, cell: Reported) -> Text {
+  if @bottom == 0 { "-" } else { cell.showing(@top, @bottom).text() }
 }
 
 // Is positive if this is over half a step from the printed number, and 0 if it's exactly half.
-fn Ratio.excess(self, hundredths: Int) -> Int {
+fn Ratio.excess(self, cell: Reported) -> Int {
   if @bottom == 0 { return 1 }
-  (200 * @top - 2 * hundredths * @bottom).abs() - @bottom
+  (200 * @top - 2 * cell.hundredths * @bottom).abs() - cell.step() * @bottom
 }
 
 fn Ratio.exceeds(self, other: Ratio) -> Bool {
@@ -101,7 +114,7 @@ fn Paper.match_lines(self, matches: [Outcome], tried: Int) -> List<Text> {
   for outcome in matches {
     var halves = List<Text>()
     for at, cell in @reported {
-      if outcome.scores[at].excess(cell.hundredths) == 0 { halves.push(@label(cell)) }
+      if outcome.scores[at].excess(cell) == 0 { halves.push(@label(cell)) }
     }
 
     note = if halves.is_empty() { "" } else { " exactly halfway: {halves.join(", ")}" }
@@ -129,8 +142,8 @@ fn Paper.miss_notes(self, outcome: Outcome) -> List<Text> {
   var notes = List<Text>()
   for at, cell in @reported {
     score = outcome.scores[at]
-    if score.excess(cell.hundredths) > 0 {
-      notes.push("{@label(cell)} is {score.rounded()}, not {two_places(cell.hundredths)}")
+    if score.excess(cell) > 0 {
+      notes.push("{@label(cell)} is {score.rounded(cell)}, not {cell.text()}")
     }
   }
 
@@ -144,7 +157,7 @@ fn Paper.corrected_lines(self, scores: [Ratio]) -> List<Text> {
   ]
 
   for at, cell in @reported {
-    lines.push("{@label(cell)} {two_places(cell.hundredths)} {scores[at].rounded()}")
+    lines.push("{@label(cell)} {cell.text()} {scores[at].rounded(cell)}")
   }
 
   lines.push("The winning method:")
@@ -160,7 +173,12 @@ fn Paper.corrected_lines(self, scores: [Ratio]) -> List<Text> {
       "the tie differs"
     }
 
-    lines.push("{metric.label()} {before.join(" = ")} {after.join(" = ")} {verdict}")
+    var note = if verdict == "same" { "" } else { " (rounding only)" }
+    for at, cell in @reported {
+      if cell.metric == metric and scores[at].excess(cell) > 0 { note = "" }
+    }
+
+    lines.push("{metric.label()} {before.join(" = ")} {after.join(" = ")} {verdict}{note}")
   }
 
   lines
