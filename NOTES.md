@@ -24,6 +24,8 @@ None.
     stand for exactly the combinations of the full list, each once and with its own note.
 12. `--brief` changes only the list of matches, or that of the closest combinations. The rest of the
     report, the warnings and the exit code are the same with it as without.
+13. A verdict ends in "(rounding only)" exactly when it isn't "same", and the corrected conventions
+    reproduce every score that the table reports for that metric.
 
 ## Other rules
 - Under the corrected conventions, a tie scores the mean of all its orders, an empty query scores 0,

@@ -33,6 +33,11 @@ Both match because every query here has a correct answer, so this table can't te
 report also gives the corrected scores, and the quirks that change a winner on their own. If
 nothing matches, it lists the closest combinations and the scores that each one misses.
 
+A verdict other than `same` ends in `(rounding only)` if the corrected conventions reproduce every
+score that the table reports for that metric, exact halves included. A true 0.433 that's printed as
+0.4 loses to 0.425, for example, with no quirk at all. The other metrics don't matter to this, and it
+changes neither the list of quirks nor the exit code.
+
 To see the scores under one combination:
 
     tmp/rescore score example/rankings.txt example/answers.txt
@@ -234,7 +239,8 @@ finish, and don't rule out a crash or a slow run.
 - **Winners.** Of the methods that the table reports for a metric, the winners are exactly those with
   the highest score, whether by the printed numbers or under a tried combination. Someone wins unless
   nobody has a score. Two sets of winners are called the "same" exactly when they are. Otherwise the
-  winner "changes" exactly when they have no method in common.
+  winner "changes" exactly when they have no method in common. A verdict is found to be "rounding
+  only" exactly when the winners differ and the corrected conventions reproduce that metric's scores.
 - **Quirks.** A quirk is one switch's value that isn't the corrected one. It's blamed for a metric
   exactly when a match has it, and that quirk alone gives winners that differ from the corrected
   ones. Making or breaking a shared win counts.
@@ -256,7 +262,7 @@ ties, repeats, empty queries, and ids such as `d9` and `d10`.
   million lines with grades up to 100. Unless `keep-all` is combined with `judged`, it's never above
   1, and an ideal ranking scores exactly 1, on drawn queries with up to 40 answers.
 - **Reading the table and printing the report.** Every word that `explain` prints, and its exit
-  code, is compared with a plain model's, on drawn tables with gaps and typos.
+  code, is compared with a plain model's, on drawn tables with gaps, typos and uneven places.
 - **`--brief`.** On those drawn tables, its list is read back and compared with the full one: the
   cells, the notes, the order, and that a note has one row whenever one is exact. The rest of the
   report, the warnings and the exit code are compared with a run without it.

@@ -11,8 +11,8 @@ import ./printed { gap }
 import ./published { Cell }
 import ./report { shown }
 import ./search {
-  Trial, has_tried, has_true_scores, matching, missed_positions, reproduces_table, should_try,
-  table_scope, try_all,
+  Trial, has_tried, has_true_scores, matching, missed_positions, reproduces_cell, reproduces_table,
+  should_try, table_scope, try_all,
 }
 import ./winners { verdict, winners, wins }
 
@@ -96,6 +96,34 @@ fn Explanation.winners_under(self, conventions: Conventions, metric: Metric) -> 
   }
 
   winners(@cells, @scores_under(conventions), metric)
+}
+
+spec fn Explanation.has_new_winners(self, metric: Metric) -> Bool {
+  any method: Size {
+    wins(method, @cells, @cells.map(cell => published_score(cell)), metric)
+      != @wins_under(corrected, metric, method)
+  }
+}
+
+fn Explanation.is_rounding_only(self, metric: Metric) -> Bool {
+  claim result
+    == (@has_new_winners(metric) and every cell in @cells {
+      if cell.metric == metric { reproduces_cell(corrected, @methods, cell) }
+    })
+
+  // A table that needs no quirk is never left to suggest that one picked its winner.
+  claim if reproduces_table(corrected, @methods, @cells) and @has_new_winners(metric) { result }
+
+  if verdict(@published_winners(metric), @winners_under(corrected, metric)) == :same {
+    return false
+  }
+
+  scores = @scores_under(corrected)
+  for at, cell in @cells {
+    if cell.metric == metric and not search.is_reproduced(cell, scores[at]) { return false }
+  }
+
+  true
 }
 
 data Blame { quirk: Conventions, metric: Metric }
@@ -201,7 +229,8 @@ fn Explanation.winner_section(self) -> Text {
   for metric in @metrics() {
     before = @published_winners(metric)
     after = @winners_under(corrected, metric)
-    rows.push([metric.label(), @names(before), @names(after), verdict(before, after).text])
+    note = if @is_rounding_only(metric) { " (rounding only)" } else { "" }
+    rows.push([metric.label(), @names(before), @names(after), verdict(before, after).text + note])
   }
 
   "The winning method:\n\n{unicode.format_table(rows, [])}"

@@ -42,7 +42,8 @@ test "the corrected winner comes from exact scores, and the published one from i
   ]
 
   // Both corrected scores print as 0 here.
-  expect lines_for("method P@3\ntied 0\nlow 0").last() == "P@3 tied = low tied the tie differs"
+  expect lines_for("method P@3\ntied 0\nlow 0").last()
+    == "P@3 tied = low tied the tie differs (rounding only)"
 }
 
 // A match may have any convention for duplicates, empty queries and averaging, but only ties

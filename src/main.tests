@@ -1139,6 +1139,17 @@ test "so is a tie that only rounding makes" with scenarios {
   })
 }
 
+// The exact scores are 0.25 and 0.2.
+test "an exact half counts as reproduced for that mark" with scenarios {
+  ranked = four_results + four_results.replace(" m", " n") + "q1 Q0 d5 5 10 n\n"
+  with_example(() => {
+    for (score, note) in [("0.2", " (rounding only)"), ("0.20", "")] {
+      result = explain_files(ranked, "q1 0 d4 1\n", "method MRR\nm {score}\nn 0.2\n")
+      expect plain_lines(result.stdout).has("MRR m = n m the tie differs{note}")
+    }
+  })
+}
+
 test "that mark goes by the metric's own scores, whatever the rest of the table does"
     with scenarios {
   ranked = """

@@ -27,12 +27,14 @@ pub spec fn rounds_to(cell: Cell, found: Fraction?) -> Bool {
   found is some(value) and 2 * gap(cell.printed, value) <= value.bottom.value()
 }
 
+pub spec fn reproduces_cell(conventions: Conventions, methods: [Method], cell: Cell) -> Bool {
+  cell.method < methods.size
+    and score(methods[cell.method].queries, cell.metric, conventions) returns _
+    and rounds_to(cell, score(methods[cell.method].queries, cell.metric, conventions))
+}
+
 pub spec fn reproduces_table(conventions: Conventions, methods: [Method], cells: [Cell]) -> Bool {
-  every cell in cells {
-    cell.method < methods.size
-      and score(methods[cell.method].queries, cell.metric, conventions) returns _
-      and rounds_to(cell, score(methods[cell.method].queries, cell.metric, conventions))
-  }
+  every cell in cells { reproduces_cell(conventions, methods, cell) }
 }
 
 pub spec fn has_tried(trials: [Trial], conventions: Conventions) -> Bool {
