@@ -1,6 +1,7 @@
 #!/usr/bin/env python3
 """Queries that a method didn't rank cost it next to nothing, so many methods take about as long as one."""
 import pathlib
+import random
 
 from timing import check_about_as_fast
 
@@ -33,4 +34,21 @@ def check_whole_collection():
         check_methods(f"a whole collection's {' '.join(metrics)}", [run] * 20, metrics)
 
 
+def check_drawn(name, longest_answers=8, first_ranks=50, queries=100_000):
+    """Each of 40 methods ranks queries of its own, and few queries have the same grades."""
+    rng = random.Random(name)
+    sizes = [longest_answers] + [rng.randint(1, 8) for _ in range(queries)]
+    pathlib.Path("answers").write_text(
+        "".join(f"{q} 0 d{d} {rng.randint(-20, 100)}\n" for q, size in enumerate(sizes) for d in range(size))
+    )
+    runs = [
+        [f"{q} Q0 d{d} 0 {rng.random() - d:.2f}" for q in rng.sample(range(1, queries + 1), count) for d in range(2)]
+        for count in [first_ranks] + [50] * 39
+    ]
+    check_methods(name, runs, USUAL + PAPERS + ["nDCG"])
+
+
 check_whole_collection()
+check_drawn("different queries for each method")
+check_drawn("an unranked query with 100,000 answers", longest_answers=100_000)
+check_drawn("one method that ranks every query", first_ranks=30_000, queries=30_000)
