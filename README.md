@@ -49,8 +49,7 @@ lines, in queries of up to 100,000 results. One tie of a million results takes h
 several times that if half of them are correct.
 
 A table of nDCG@10, MRR@10 and MAP@100 over a million lines takes up to about 20 seconds on four
-cores, with 250 queries or 5,000, and up to 100 methods. The time grows with the number of methods
-times that of queries.
+cores, with 250 queries or 5,000, and up to 100 methods.
 
 ## A graded example
 example/graded-answers.txt grades the same correct answers from 1 to 3, and
@@ -277,10 +276,11 @@ ties, repeats, empty queries, and ids such as `d9` and `d10`.
   tables which the module got wrong by misreading a file or by a float's error (see NOTES.md).
 - **Refusing bad input,** by examples. Some 22,000 spellings of a score or a grade are also compared
   with a second parser, and every character that Unicode calls invisible is tried in an id.
-- **Time.** Fifteen shapes of query, each with 100,000 results, take at most 20 times as long to
-  score as a plain one. A table of nDCG@10, MRR@10 and MAP@100 over a million lines is traced in
-  under a minute, for two methods with 250 queries or 5,000.
+- **Time.** Up to 40 methods take at most three times as long as one, if the others rank few of the
+  queries. Fifteen shapes of query, each with 100,000 results, take at most 20 times as long to score
+  as a plain one. A table of nDCG@10, MRR@10 and MAP@100 over a million lines is traced in under a
+  minute, for two methods with 250 queries or 5,000.
 
 Each run checks that what Python returns has the right types, that no judged query has a score
-of NaN, that adding grades leaves each query as many correct answers as the join counted, and that
-the divisions which should be exact leave no remainder.
+of NaN, that each of a method's queries has results, that adding grades leaves each query as many
+correct answers as the join counted, and that the divisions which should be exact leave no remainder.

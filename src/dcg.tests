@@ -1,12 +1,13 @@
 import random { Rng }
 import ./conventions { Conventions, Formula, corrected }
 import ./experiment { Hit, Query }
+import ./helpers { score_of }
 import ./metric { Cutoff }
-import ./scoring { score }
 
 // Each answer is given by its grade, and each result by its answer's position, best first.
 fn ranked(grades: [Int], results: [Int]) -> Query {
   Query {
+    id: "q",
     answer_grades: grades.filter(grade => grade > 0).map(grade => Grade(grade)).sorted(),
     hits: List.filled_by(results.size, at => Hit {
       level: -at,
@@ -48,7 +49,7 @@ test "an nDCG is never above 1" (seed: u64, conventions: Conventions) {
     query
   })
 
-  found = score(queries, :ndcg(draw_cutoff(edit rng)), conventions)
+  found = score_of(queries, :ndcg(draw_cutoff(edit rng)), conventions)
   if found is some(value) { expect value.compare(Fraction(1, 1)) <= 0 }
 }
 
@@ -67,19 +68,19 @@ test "an ideal ranking scores exactly 1, whether or not its equal grades tie" (
 
   query.hits.push(query.hits[rng.below(grades.size)])
   rng.shuffle(edit query.hits)
-  expect score([query], :ndcg(draw_cutoff(edit rng)), conventions)?.compare(Fraction(1, 1)) == 0
+  expect score_of([query], :ndcg(draw_cutoff(edit rng)), conventions)?.compare(Fraction(1, 1)) == 0
 }
 
 test "copies can pass a judged ideal" {
   conventions = Conventions { ..corrected, duplicates: :keep_all }
-  expect score([ranked([1], [0, 0])], :ndcg(none), conventions)?.compare(Fraction(1, 1)) == 1
+  expect score_of([ranked([1], [0, 0])], :ndcg(none), conventions)?.compare(Fraction(1, 1)) == 1
 }
 
 // 1 / log2(3) is twice 1 / log2(9).
 test "methods with the same true nDCG tie, however they came by it" {
   at_rank_8 = ranked([7, 0, 0, 0, 0, 0, 0, 0], [1, 2, 3, 4, 5, 6, 7, 0])
-  expect score([ranked([3, 0], [1, 0]), ranked([1], [])], :ndcg(none), corrected)
-    == score([at_rank_8, at_rank_8], :ndcg(none), corrected)
+  expect score_of([ranked([3, 0], [1, 0]), ranked([1], [])], :ndcg(none), corrected)
+    == score_of([at_rank_8, at_rank_8], :ndcg(none), corrected)
 }
 
 // Rank 7 earns a third of 3, out of 3 + (2^31 - 1) + 4 × (2^29 - 1) + 1 + 1, which is 2^32. The
@@ -93,7 +94,7 @@ test "a true half at the 31st place rounds upward" {
     formula: Formula { gain: :exponential },
   }
 
-  found = score(queries, :ndcg(none), conventions) else panic("something is possible")
+  found = score_of(queries, :ndcg(none), conventions) else panic("something is possible")
   expect Style { places: 32 }.round(found).text() == "0.00000000046566128730773925781300"
 }
 
@@ -105,6 +106,6 @@ test "a query where nothing is possible scores 0, and pooling only those leaves 
     formula: Formula { ideal: :retrieved },
   }
 
-  expect score(queries, :ndcg(none), conventions)?.compare(Fraction.zero()) == 0
-  expect score(queries, :ndcg(none), Conventions { ..conventions, averaging: :pooled }) is none
+  expect score_of(queries, :ndcg(none), conventions)?.compare(Fraction.zero()) == 0
+  expect score_of(queries, :ndcg(none), Conventions { ..conventions, averaging: :pooled }) is none
 }

@@ -21,11 +21,14 @@ pub Hit is Ordered
 pub fn Hit.is_correct(self) -> Bool { @grade > 0 }
 
 // The hits are in the order that they were saved, with any repeats.
-pub data Query { answer_grades: Grades, hits: List<Hit> }
-pub data Method { name: Text, queries: List<Query> }
+pub data Query { id: Text, answer_grades: Grades, hits: List<Hit> }
 
-// Each method has a query for each of `query_ids`, in that order.
-pub data Experiment { methods: List<Method>, query_ids: List<Text>, unjudged_queries: List<Text> }
+// A method has only the queries that it ranked, so the others cost it nothing.
+pub data Method { name: Text, queries: List<Query> }
+  where queries.all(query => not query.hits.is_empty())
+
+// `judged` has every query that the answers mention, with no hits.
+pub data Experiment { methods: List<Method>, judged: List<Query>, unjudged_queries: List<Text> }
 
 // Input that the program refuses, with a message for the user.
 pub data BadInput { message: Text }
@@ -34,24 +37,28 @@ pub fn load(rankings: Str, answers: Str) -> Experiment {
   screen.check(:answers, answers)
   screen.check(:rankings, rankings)
   joined = Lab.join(rankings, answers) catch e { fail BadInput { message: e.message } }
-  first = joined.methods.first() else fail BadInput { message: "rankings: there are no results" }
-  if first.queries.is_empty() { fail BadInput { message: "answers: there are no queries" } }
+  if joined.methods.is_empty() { fail BadInput { message: "rankings: there are no results" } }
+  if joined.query_ids.is_empty() { fail BadInput { message: "answers: there are no queries" } }
+
+  judged = List.filled_by(joined.query_ids.size, at => Query {
+    id: joined.query_ids[at],
+    answer_grades: List.filled(joined.answer_counts[at], Grade(1)),
+    hits: [],
+  })
 
   methods = joined.methods.map(method => Method {
     name: method.name,
-    queries: method.queries.map(query => checked_query(method.name, query)),
+    queries: method.queries.map(
+      query => with_hits(judged[query.position], method.name, query.rows)
+    ),
   })
 
-  Experiment {
-    methods,
-    query_ids: first.queries.map(query => query.id),
-    unjudged_queries: joined.unjudged_queries,
-  }
+  Experiment { methods, judged, unjudged_queries: joined.unjudged_queries }
 }
 
 // The old join lets a score of NaN through, and that has no place in any order.
-fn checked_query(method: Str, query: lab.JoinedQuery) -> Query {
-  hits = query.rows.map(row => {
+fn with_hits(query: Query, method: Str, rows: [lab.Row]) -> Query {
+  hits = rows.map(row => {
     level = level_of(row.score) else fail BadInput {
       message: "rankings: {method}'s score for {row.document} in {query.id} isn't a number",
     }
@@ -60,7 +67,7 @@ fn checked_query(method: Str, query: lab.JoinedQuery) -> Query {
     Hit { level, document: row.document, grade, is_listed: row.is_listed }
   })
 
-  Query { answer_grades: List.filled(query.answer_count, Grade(1)), hits }
+  Query { ..query, hits }
 }
 
 // A float's bits, without its sign, rise with its magnitude. Both zeros come out as 0.

@@ -17,13 +17,19 @@ test "a hit is listed at any grade, but only for its own query" {
   expect query.hits.map(hit => hit.is_listed) == [true, true, true, false]
 }
 
-test "every method has every judged query, and no other" {
-  loaded = load("q1 Q0 a 1 1 z\nq2 Q0 a 1 1 y\nq9 Q0 a 1 1 y\n", "q1 0 a 1\nq2 0 a 0\n")
+test "a method has the judged queries that it ranked, in the answers' order, and no other" {
+  rankings = "q3 Q0 a 1 1 z\nq1 Q0 a 1 1 z\nq2 Q0 a 1 1 y\nq9 Q0 a 1 1 y\n"
+  loaded = load(rankings, "q1 0 a 1\nq2 0 a 0\nq4 0 a 1\nq4 0 b 1\nq3 0 a 1\n")
   expect loaded.methods.map(method => method.name) == ["y", "z"]
-  expect loaded.methods[0].queries.map(query => query.hits.size) == [0, 1]
-  expect loaded.methods[1].queries.map(query => query.hits.size) == [1, 0]
-  expect loaded.methods[0].queries.map(query => query.answer_grades.size) == [1, 0]
+  expect outline(loaded.methods[0].queries) == "q2 0 1"
+  expect outline(loaded.methods[1].queries) == "q1 1 1, q3 1 1"
+  expect outline(loaded.judged) == "q1 1 0, q2 0 0, q4 2 0, q3 1 0"
   expect loaded.unjudged_queries == ["q9"]
+}
+
+// Each query's id, and how many correct answers and hits it has.
+fn outline(queries: [Query]) -> Text {
+  queries.map(query => "{query.id} {query.answer_grades.size} {query.hits.size}").join(", ")
 }
 
 test "input that can't be understood is refused" {

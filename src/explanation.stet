@@ -3,7 +3,7 @@ import unicode
 import ./conventions {
   Averaging, Conventions, Divisor, Duplicates, Empty, Gain, Ideal, Ties, corrected, is_quirk_of,
 }
-import ./experiment { Method }
+import ./experiment { Experiment }
 import ./folding { Row }
 import ./fraction { Fraction }
 import ./metric { Metric }
@@ -16,11 +16,16 @@ import ./search {
 }
 import ./winners { verdict, winners, wins }
 
-pub type Explanation { methods: [Method], cells: [Cell], trials: List<Trial>, matches: List<Trial> }
+pub type Explanation {
+  experiment: read Experiment,
+  cells: [Cell],
+  trials: List<Trial>,
+  matches: List<Trial>,
+}
   claim every conventions: Conventions {
     has_tried(@trials, conventions) == should_try(conventions.formula, @cells)
   }
-  claim every trial in @trials { has_true_scores(trial, @methods, @cells) }
+  claim every trial in @trials { has_true_scores(trial, @experiment, @cells) }
   claim every trial in @matches { @trials.has(trial) }
 
   // Every combination of the table's switches that reproduces it is a match, once, and no other is.
@@ -28,24 +33,25 @@ pub type Explanation { methods: [Method], cells: [Cell], trials: List<Trial>, ma
   claim every conventions: Conventions {
     has_tried(@matches, conventions)
       == (should_try(conventions.formula, @cells)
-        and reproduces_table(conventions, @methods, @cells))
+        and reproduces_table(conventions, @experiment, @cells))
   }
 
-pub fn Explanation.new(methods: [Method], cells: [Cell]) -> Explanation {
-  claim result.methods == methods and result.cells == cells
+pub fn Explanation.new(experiment: Experiment, cells: [Cell]) -> Explanation {
+  claim result.experiment == experiment and result.cells == cells
 
-  trials = try_all(methods, cells)
+  trials = try_all(experiment, cells)
   matches = matching(trials, cells)
-  Explanation { methods, cells, trials, matches }
+  Explanation { experiment, cells, trials, matches }
 }
 
 pub fn Explanation.is_reproduced(self) -> Bool {
-  claim result == any conventions: Conventions { reproduces_table(conventions, @methods, @cells) }
+  claim result
+    == any conventions: Conventions { reproduces_table(conventions, @experiment, @cells) }
 
   prove every conventions: Conventions {
-    if reproduces_table(conventions, @methods, @cells) { not @matches.is_empty() }
+    if reproduces_table(conventions, @experiment, @cells) { not @matches.is_empty() }
   } by {
-    search.untried_switches_hide_no_match(conventions, @methods, @cells)
+    search.untried_switches_hide_no_match(conventions, @experiment, @cells)
   }
 
   not @matches.is_empty()
@@ -108,11 +114,11 @@ spec fn Explanation.has_new_winners(self, metric: Metric) -> Bool {
 fn Explanation.is_rounding_only(self, metric: Metric) -> Bool {
   claim result
     == (@has_new_winners(metric) and every cell in @cells {
-      if cell.metric == metric { reproduces_cell(corrected, @methods, cell) }
+      if cell.metric == metric { reproduces_cell(corrected, @experiment, cell) }
     })
 
   // A table that needs no quirk is never left to suggest that one picked its winner.
-  claim if reproduces_table(corrected, @methods, @cells) and @has_new_winners(metric) { result }
+  claim if reproduces_table(corrected, @experiment, @cells) and @has_new_winners(metric) { result }
 
   if verdict(@published_winners(metric), @winners_under(corrected, metric)) == :same {
     return false
@@ -217,7 +223,12 @@ fn Explanation.correction_section(self) -> Text {
   var rows: List<List<Text>> = [["method", "metric", "published", "corrected"]]
   for at, cell in @cells {
     now = shown(scores[at], cell.printed.style)
-    rows.push([@methods[cell.method].name, cell.metric.label(), cell.printed.text(), now])
+    rows.push([
+      @experiment.methods[cell.method].name,
+      cell.metric.label(),
+      cell.printed.text(),
+      now,
+    ])
   }
 
   conventions = @switches(corrected).map(switch => switch.value).join(", ")
@@ -263,11 +274,11 @@ fn Explanation.metrics(self) -> List<Metric> {
 }
 
 fn Explanation.names(self, methods: [Size]) -> Text {
-  methods.map(method => @methods[method].name).join(" = ")
+  methods.map(method => @experiment.methods[method].name).join(" = ")
 }
 
 fn Explanation.name_of(self, cell: Cell) -> Text {
-  "{@methods[cell.method].name} {cell.metric.label()}"
+  "{@experiment.methods[cell.method].name} {cell.metric.label()}"
 }
 
 // A switch and its value, spelled as on the command line, and how many values it can have.

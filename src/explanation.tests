@@ -1,15 +1,18 @@
-import ./helpers { query_of }
+import ./helpers { PlainMethod, experiment_of, query_of }
 import ./published { read_table }
 
 // The correct result is at rank 1 or 2 for `tied`, and at rank 4 for `low`.
 fn lines_for(table: Str) -> List<Text> {
   methods = [
-    Method { name: "tied", queries: [query_of(1, "A1 b1")] },
-    Method { name: "low", queries: [query_of(1, "b4 c3 d2 A1")] },
+    PlainMethod { name: "tied", queries: [query_of(1, "A1 b1")] },
+    PlainMethod { name: "low", queries: [query_of(1, "b4 c3 d2 A1")] },
   ]
 
   cells = read_table(table, ["tied", "low"])
-  Explanation(methods, cells).text().lines().map(line => line.words().list().join(" "))
+  Explanation(experiment_of(methods), cells)
+    .text()
+    .lines()
+    .map(line => line.words().list().join(" "))
 }
 
 test "every match has a line" {

@@ -5,7 +5,8 @@ type CorrectGrade = Grade where it > 0
 
 // Only the grades differ. The same results are correct, and there are as many correct answers.
 spec fn is_regraded_query(graded: Query, joined: Query) -> Bool {
-  graded.answer_grades.size == joined.answer_grades.size
+  graded.id == joined.id
+    and graded.answer_grades.size == joined.answer_grades.size
     and graded.hits.size == joined.hits.size
     and every at, hit in graded.hits {
       hit == Hit { ..joined.hits[at], grade: hit.grade }
@@ -13,14 +14,17 @@ spec fn is_regraded_query(graded: Query, joined: Query) -> Bool {
     }
 }
 
+spec fn are_regraded(graded: [Query], joined: [Query]) -> Bool {
+  graded.size == joined.size and every at, query in graded { is_regraded_query(query, joined[at]) }
+}
+
 spec fn is_regraded_method(graded: Method, joined: Method) -> Bool {
-  graded.name == joined.name
-    and graded.queries.size == joined.queries.size
-    and every at, query in graded.queries { is_regraded_query(query, joined.queries[at]) }
+  graded.name == joined.name and are_regraded(graded.queries, joined.queries)
 }
 
 pub spec fn is_regraded(graded: Experiment, joined: Experiment) -> Bool {
-  graded == Experiment { ..joined, methods: graded.methods }
+  graded.unjudged_queries == joined.unjudged_queries
+    and are_regraded(graded.judged, joined.judged)
     and graded.methods.size == joined.methods.size
     and every at, method in graded.methods { is_regraded_method(method, joined.methods[at]) }
 }
@@ -30,22 +34,25 @@ pub fn with_grades(take joined: Experiment, answers: Str) -> Experiment {
   claim if succeeds { is_regraded(result, old joined) }
 
   graded = read_grades(answers)
-  for at, id in joined.query_ids {
-    invariant is_regraded(joined, old joined)
-
-    documents = graded.get(id) else continue  // The query has no correct answer.
-    grades = documents.map((_, grade) => Grade(grade)).sorted()
-    for edit method in joined.methods { regrade(edit method.queries[at], grades, documents) }
-  }
-
+  regrade_all(edit joined.judged, graded)
+  for edit method in joined.methods { regrade_all(edit method.queries, graded) }
   joined
 }
 
-fn regrade(edit query: Query, grades: Grades, documents: Map<Text, CorrectGrade>) {
+fn regrade_all(edit queries: List<Query>, graded: Map<Text, Map<Text, CorrectGrade>>) {
+  claim are_regraded(queries, old queries)
+
+  for edit query in queries {
+    documents = graded.get(query.id) else continue  // The query has no correct answer.
+    regrade(edit query, documents)
+  }
+}
+
+fn regrade(edit query: Query, documents: Map<Text, CorrectGrade>) {
   claim is_regraded_query(query, old query)
 
-  if grades.size != query.answer_grades.size { panic("the join counted the same answers") }
-  query.answer_grades = grades
+  if documents.size != query.answer_grades.size { panic("the join counted the same answers") }
+  query.answer_grades = documents.map((_, grade) => Grade(grade)).sorted()
   for edit hit in query.hits {
     if not hit.is_correct() { continue }
     hit.grade = documents.get(hit.document) else panic("the join read the same answers")

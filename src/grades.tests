@@ -1,5 +1,6 @@
 import random
-import ./experiment { Method, load }
+import ./experiment { load }
+import ./helpers { experiment_of }
 import ./study { Study }
 
 // The grade of the one result, or else the refusal.
@@ -30,17 +31,14 @@ test "the first line at fault is named, which for a pair is the later one" {
     == "answers, line 2: nDCG can't use a grade above 100"
 }
 
-fn all_grades(methods: [Method]) -> List<(List<Grade>, List<Grade>)> {
-  methods.flat_map(
-    method => method.queries.map(
-      query => (copy query.answer_grades[..], query.hits.map(hit => hit.grade))
-    )
-  )
+fn all_grades(experiment: Experiment) -> List<(List<Grade>, List<Grade>)> {
+  queries = experiment.judged + experiment.methods.flat_map(method => method.queries)
+  queries.map(query => (copy query.answer_grades[..], query.hits.map(hit => hit.grade)))
 }
 
 test "every answer and hit has the grade that a plain join gives it" (seed: u64) {
   var rng = random.new(seed)
   drawn = Study.draw(edit rng, 12)
   graded = with_grades(load(drawn.rankings(), drawn.answers()), drawn.answers())
-  expect all_grades(graded.methods) == all_grades(drawn.methods())
+  expect all_grades(graded) == all_grades(experiment_of(drawn.methods()))
 }

@@ -1,13 +1,16 @@
 import ./conventions {
   Averaging, Conventions, Divisor, Duplicates, Empty, Formula, Gain, Ideal, Ties,
 }
-import ./experiment { Grade, Hit, Query }
+import ./experiment { Experiment, Grade, Hit, Method, Query }
+import ./fraction { Fraction }
 import ./metric { Metric }
+import ./scoring
 
 // Builds a query from hits such as "A3 b3 c1". The letter is the document, which is correct if it's
 // a capital, and the number is its score.
 pub fn query_of(answer_count: Size, hits: Str) -> Query {
   Query {
+    id: "q",
     answer_grades: List.filled(answer_count, Grade(1)),
     hits: hits.words().map(word => Hit {
       level: word[1..].to_int() else panic("a hit has a score"),
@@ -16,6 +19,25 @@ pub fn query_of(answer_count: Size, hits: Str) -> Query {
       is_listed: true,
     }),
   }
+}
+
+// The plain models' method, which has every query of the answers, even one that it didn't rank.
+pub data PlainMethod { name: Text, queries: List<Query> }
+
+pub fn experiment_of(methods: [PlainMethod]) -> Experiment {
+  Experiment {
+    methods: methods.map(method => Method {
+      name: method.name,
+      queries: method.queries.filter(query => not query.hits.is_empty()),
+    }),
+    judged: methods[0].queries.map(query => Query { ..query, hits: [] }),
+    unjudged_queries: [],
+  }
+}
+
+// The score of an experiment's only method.
+pub fn score_of(queries: [Query], metric: Metric, conventions: Conventions) -> Fraction? {
+  scoring.score(experiment_of([PlainMethod { name: "m", queries }]), 0, metric, conventions)
 }
 
 // Generated queries have few documents and scores, so that ties and repeats are common.
@@ -30,6 +52,7 @@ fn Sketch.grade(self, letter: Letter) -> Grade { Grade(@answers.count(answer => 
 
 pub fn Sketch.query(self) -> Query {
   Query {
+    id: "q",
     answer_grades: Letter.all.map(letter => @grade(letter)).filter(grade => grade > 0).sorted(),
     hits: @lines.map(((letter, level)) => Hit {
       level,

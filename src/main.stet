@@ -115,9 +115,8 @@ fn run_explain(rankings: Path, answers: Path, table: Path, options: Explaining) 
         any published.read_table(_, _) returned reported {
           given == joined
             and (if reports_ndcg(reported) { is_regraded(saved, joined) } else { saved == joined })
-            and (result == 0) == any conventions: Conventions {
-              reproduces_table(conventions, saved.methods, reported)
-            }
+            and (result == 0)
+              == any conventions: Conventions { reproduces_table(conventions, saved, reported) }
         }
       }
     }
@@ -129,7 +128,7 @@ fn run_explain(rankings: Path, answers: Path, table: Path, options: Explaining) 
   loaded = load_experiment(rankings_text, answers_text)
   cells = published.read_table(table_text, loaded.methods.map(method => method.name))
   graded = graded_for(cells.map(cell => cell.metric), loaded, answers_text)
-  explanation = Explanation(graded.methods, cells)
+  explanation = Explanation(graded, cells)
   io.write_stdout(explanation.text(options.is_brief))
   if explanation.is_reproduced() { return 0 }
 

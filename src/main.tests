@@ -1,6 +1,6 @@
 import random
 import server/scenarios { CommandResult, run_command, write_file }
-import ./helpers { combinations_for, every_combination }
+import ./helpers { PlainMethod, combinations_for, every_combination }
 import ./model { model_score }
 import ./model_brief { check_folded_list }
 import ./model_report { Reported, expected_report, hundredths_of, two_places }
@@ -277,7 +277,7 @@ fn switches_for(chosen: Conventions) -> Text {
 }
 
 // The plain model's table of MAP, to two places.
-fn expected_scores(methods: [experiment.Method], chosen: Conventions) -> List<Text> {
+fn expected_scores(methods: [PlainMethod], chosen: Conventions) -> List<Text> {
   rows = methods.map(method => {
     (top, bottom) = model_score(method.queries, :average_precision, chosen)
     "{method.name} {two_places(hundredths_of(top, bottom))}"
@@ -326,11 +326,7 @@ test "shuffling the files' lines changes no corrected score or winner" (seed: u6
 
 // Writes the model's scores under hidden conventions, with the rows in any order. Some scores are
 // left out. In some tables a few are mistyped, and in some they have different numbers of places.
-fn publish(
-  methods: [experiment.Method],
-  metrics: [Metric],
-  edit rng: random.Rng,
-) -> List<Reported> {
+fn publish(methods: [PlainMethod], metrics: [Metric], edit rng: random.Rng) -> List<Reported> {
   combinations = combinations_for(metrics)
   hidden = combinations[rng.below(combinations.size)]
   has_typos = rng.below(2) == 0
@@ -876,6 +872,53 @@ test "explain traces an nDCG to its gain, and blames that for the winner" with s
 
         quirk               metric  winner
         --gain exponential  nDCG@3  dense
+
+        """,
+    }
+  })
+}
+
+const partial_rankings = "q1 Q0 d1 1 9 x\nq2 Q0 d2 1 9 y\nq2 Q0 d1 2 8 y\n"
+const whole_answers = "q1 0 d1 1\nq2 0 d1 1\nq3 0 d1 3\nq3 0 d2 1\nq4 0 d1 0\n"
+
+test "queries that a method didn't rank are in its pool" with scenarios {
+  switches = "-m nDCG@10 -m MAP@1 -m MRR --empty skip-no-answers --averaging pooled "
+    + "--gain exponential --divisor capped"
+  with_example(() => {
+    expect score_files(partial_rankings, whole_answers, switches) == CommandResult {
+      stdout: """
+        method  nDCG@10  MAP@1  MRR
+        x       0.104    0.333  0.333
+        y       0.066    0.000  0.167
+
+        """,
+    }
+  })
+}
+
+test "explain counts those queries too" with scenarios {
+  reported = "method MRR MAP\nx 0.333 0.250\ny 0.167 0.125\n"
+  with_example(() => {
+    expect explain_files(partial_rankings, whole_answers, reported, "--brief") == CommandResult {
+      stdout: """
+        Reproduced. Every printed digit is matched by 15 of 120 combinations:
+
+        ties  empty            duplicates  averaging
+        any   skip-no-answers  any         pooled
+
+        Under the corrected conventions (average, zero, keep-best, per-query):
+
+        method  metric  published  corrected
+        x       MRR     0.333      0.250
+        x       MAP     0.250      0.250
+        y       MRR     0.167      0.125
+        y       MAP     0.125      0.125
+
+        The winning method:
+
+        metric  published  corrected  winner
+        MRR     x          x          same
+        MAP     x          x          same
 
         """,
     }

@@ -4,7 +4,7 @@ import big { Nat }
 import ./conventions { Divisor, Formula, Scope }
 import ./dcg
 import ./discounts { Discounts }
-import ./experiment { Query }
+import ./experiment { Experiment, Query }
 import ./fraction { Fraction, Sum, exact_quotient, nat }
 import ./ranking { Group, Ranking }
 
@@ -73,11 +73,15 @@ pub fn scope_of(metrics: [Metric]) -> Scope {
 // Keeps only the choices that are for this metric.
 pub fn Metric.own_part(self, formula: Formula) -> Formula { formula.within(scope_of([self])) }
 
-// Returns the discounts that this metric needs for these queries, under any conventions.
-pub fn Metric.discounts_for(self, queries: [Query]) -> Discounts {
+// Returns the discounts that this metric needs, for any method and under any conventions.
+pub fn Metric.discounts_for(self, experiment: Experiment) -> Discounts {
   :ndcg(cutoff) = self else return Discounts(0)
-  longest = queries.map(query => max(query.hits.size, query.answer_grades.size)).max() else 0
-  Discounts(min(longest, cutoff else no_cutoff))
+  ranked = experiment.methods.map(method => longest(method.queries)).max() else 0
+  Discounts(min(max(ranked, longest(experiment.judged)), cutoff else no_cutoff))
+}
+
+fn longest(queries: [Query]) -> Size {
+  queries.map(query => max(query.hits.size, query.answer_grades.size)).max() else 0
 }
 
 // A query's score is `earned` over `possible`. They're kept apart since pooling adds each up.

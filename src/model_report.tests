@@ -1,8 +1,7 @@
 // What explain should print, worked out plainly from the model's scores. Each line has single
 // spaces between its words, and blank lines are left out.
 import ./conventions { Conventions }
-import ./experiment { Method }
-import ./helpers { combinations_for }
+import ./helpers { PlainMethod, combinations_for }
 import ./metric { Metric }
 import ./model { model_score }
 
@@ -26,7 +25,7 @@ pub fn Reported.showing(self, top: Int, bottom: Int) -> Reported {
 // never comes up among the winners.
 data Ratio { top: Int, bottom: Int } where bottom >= 0
 data Outcome { choices: List<Text>, scores: List<Ratio> }
-data Paper { methods: [Method], reported: [Reported] }
+data Paper { methods: [PlainMethod], reported: [Reported] }
 
 const switches: List<Text> = [
   "ties", "empty", "duplicates", "averaging", "gain", "ideal", "divisor",
@@ -54,7 +53,7 @@ fn Ratio.exceeds(self, other: Ratio) -> Bool {
   i128(@top) * other.bottom > i128(other.top) * @bottom
 }
 
-pub fn expected_report(methods: [Method], reported: [Reported]) -> List<Text> {
+pub fn expected_report(methods: [PlainMethod], reported: [Reported]) -> List<Text> {
   paper = Paper { methods, reported }
   outcomes = combinations_for(paper.metrics()).map(conventions => paper.outcome(conventions))
   matches = outcomes.filter(outcome => paper.miss_notes(outcome).is_empty())

@@ -9,7 +9,6 @@ pub data Group { above: Size, size: Size, correct: Size } where 1 <= correct <= 
 // All that a metric needs to know of a query. It only has the groups with a correct result.
 pub data Ranking {
   answer_grades: Grades,
-  has_results: Bool,
   groups: List<Group>,
   found_grades: List<Grade>,  // those of the correct results, a group at a time
 }
@@ -23,7 +22,6 @@ pub fn arrange(query: Query, ties: Ties, duplicates: Duplicates) -> Ranking {
 
   Ranking {
     answer_grades: query.answer_grades,
-    has_results: not ordered.is_empty(),
     groups: groups_of(ordered, ties),
     found_grades: ordered.map(hit => hit.grade).filter(grade => grade > 0),
   }

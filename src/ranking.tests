@@ -24,8 +24,11 @@ test "ids are compared as text, so d9 ranks above d10" {
     is_listed: true,
   })
 
-  expect arrange(Query { answer_grades: [1], hits }, :document_id, each(Duplicates.all)).groups
-    == [Group { above, size: 1, correct: 1 }]
+  expect arrange(
+    Query { id: "q", answer_grades: [1], hits },
+    :document_id,
+    each(Duplicates.all),
+  ).groups == [Group { above, size: 1, correct: 1 }]
 }
 
 test "each convention keeps its own copies of a document" {
@@ -34,9 +37,4 @@ test "each convention keeps its own copies of a document" {
   expect correct_ranks(hits, ties, :keep_best) == [1]
   expect correct_ranks(hits, ties, :keep_last) == [3]
   expect correct_ranks(hits, ties, :keep_all) == [1, 4, 6]
-}
-
-test "wrong results aren't the same as none" {
-  expect arrange(query_of(1, "a1"), :average, :keep_best).has_results
-  expect not arrange(query_of(1, ""), :average, :keep_best).has_results
 }

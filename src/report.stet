@@ -5,7 +5,7 @@ import ./experiment { Experiment }
 import ./fraction { Fraction }
 import ./metric { Metric }
 import ./printed { Style }
-import ./scoring
+import ./scoring { Scorer }
 
 pub fn score_table(
   experiment: Experiment,
@@ -13,9 +13,10 @@ pub fn score_table(
   conventions: Conventions,
   style: Style,
 ) -> Text {
+  scorers = metrics.map(metric => Scorer(experiment, metric, conventions))
   var rows: List<List<Text>> = [["method"] + metrics.map(metric => metric.label())]
   for method in experiment.methods {
-    scores = metrics.map(metric => shown(scoring.score(method.queries, metric, conventions), style))
+    scores = scorers.map(scorer => shown(scorer.score(method), style))
     rows.push([method.name] + scores)
   }
 

@@ -3,27 +3,51 @@ import big { Nat }
 import ./conventions { Averaging, Conventions, Empty, Formula, corrected }
 import ./dcg
 import ./discounts { Discounts }
-import ./experiment { Query }
+import ./experiment { Experiment, Method, Query }
 import ./fraction { Fraction, nat }
 import ./metric { Credit, Metric }
 import ./ranking { Ranking, arrange_all, is_reordered }
 
 // Returns none if the conventions leave nothing to divide by.
-pub fn score(queries: [Query], metric: Metric, conventions: Conventions) -> Fraction? {
-  rankings = arrange_all(queries, conventions.ties, conventions.duplicates)
-  tallies = tallies_of(
-    rankings,
-    metric,
-    metric.own_part(conventions.formula),
-    metric.discounts_for(queries),
-  )
-  average(tallies, metric, conventions.empty, conventions.averaging)
+pub fn score(
+  experiment: Experiment,
+  method: Size,
+  metric: Metric,
+  conventions: Conventions,
+) -> Fraction? {
+  Scorer(experiment, metric, conventions).score(experiment.methods[method])
 }
 
-// The totals of the queries that every convention for empty ones treats alike. So the queries are
+// Scores any of an experiment's methods, and goes through its answers only once.
+pub type Scorer {
+  metric: Metric,
+  conventions: Conventions,
+  discounts: Discounts,
+  judged: List<Tally>,
+}
+
+pub fn Scorer.new(experiment: Experiment, metric: Metric, conventions: Conventions) -> Scorer {
+  discounts = metric.discounts_for(experiment)
+  formula = metric.own_part(conventions.formula)
+  judged = tallies_of(empty_rankings(experiment), metric, formula, discounts)
+  Scorer { metric, conventions, discounts, judged }
+}
+
+pub fn Scorer.score(self, method: Method) -> Fraction? {
+  rankings = arrange_all(method.queries, @conventions.ties, @conventions.duplicates)
+  formula = @metric.own_part(@conventions.formula)
+  ranked = tallies_of(rankings, @metric, formula, @discounts)
+  average(ranked, @judged, @metric, formula, @conventions.empty, @conventions.averaging)
+}
+
+// One for each query of the answers. They have no results, so any conventions would do.
+pub fn empty_rankings(experiment: Experiment) -> List<Ranking> {
+  arrange_all(experiment.judged, corrected.ties, corrected.duplicates)
+}
+
+// The totals of the queries that have correct answers, or of those that don't. So the queries are
 // added up once, however many ways they're then averaged.
 pub data Tally {
-  has_results: Bool,
   has_answers: Bool,
   query_count: Size = 0,
   scores: Fraction = Fraction.zero(),
@@ -37,12 +61,10 @@ pub fn tallies_of(
   formula: Formula,
   discounts: Discounts,
 ) -> List<Tally> {
-  var tallies = Map<(Bool, Bool), Tally>()
+  var tallies = Map<Bool, Tally>()
   for ranked in rankings {
-    has_results = ranked.has_results
     has_answers = not ranked.answer_grades.is_empty()
-    edit tally =
-      tallies.get_or_insert_by((has_results, has_answers), () => Tally { has_results, has_answers })
+    edit tally = tallies.get_or_insert_by(has_answers, () => Tally { has_answers })
     tally.add(metric, metric.credit(ranked, formula, discounts))
   }
 
@@ -56,20 +78,32 @@ fn Tally.add(edit self, metric: Metric, credit: Credit) {
   @possible = @possible.add(credit.possible)
 }
 
-pub fn average(tallies: [Tally], metric: Metric, empty: Empty, averaging: Averaging) -> Fraction? {
-  var earned = Fraction.zero(), possible = nat(0)
-  for tally in tallies {
-    if is_skipped(tally, empty) { continue }
-    match averaging {
-      :per_query => {
-        earned = earned.plus(tally.scores)
-        possible = possible.add(nat(tally.query_count))
-      }
-      :pooled => {
-        earned = earned.plus(tally.earned)
-        possible = possible.add(tally.possible)
-      }
-    }
+// `ranked` has the method's own queries, and `judged` has the empty rankings of all of them. Both
+// were tallied with this formula.
+pub fn average(
+  ranked: [Tally],
+  judged: [Tally],
+  metric: Metric,
+  formula: Formula,
+  empty: Empty,
+  averaging: Averaging,
+) -> Fraction? {
+  is_pooled = averaging == :pooled
+
+  // A query with no results, or no correct answers, earns nothing whether or not it's left out.
+  var earned = Fraction.zero()
+  for tally in ranked {
+    earned = earned.plus(if is_pooled { tally.earned } else { tally.scores })
+  }
+
+  // What's possible for a query doesn't depend on its results, except that a retrieved ideal is
+  // built from them. Then a query with no results has nothing to add to the pool.
+  pools_results = is_pooled and formula.ideal == :retrieved
+  counted = if empty.skips_no_results or pools_results { ranked } else { judged }
+  var possible = nat(0)
+  for tally in counted {
+    if empty.skips_no_answers and not tally.has_answers { continue }
+    possible = possible.add(if is_pooled { tally.possible } else { nat(tally.query_count) })
   }
 
   if possible.is_zero() { return none }
@@ -77,24 +111,29 @@ pub fn average(tallies: [Tally], metric: Metric, empty: Empty, averaging: Averag
   if metric is :ndcg(_) { dcg.rounded(value) } else { value }
 }
 
-fn is_skipped(tally: Tally, empty: Empty) -> Bool {
-  (empty.skips_no_results and not tally.has_results)
-    or (empty.skips_no_answers and not tally.has_answers)
-}
+pub proof fn corrected_scores_ignore_order(
+  a: Experiment,
+  b: Experiment,
+  method: Size,
+  metric: Metric,
+) {
+  require a.judged == b.judged, method < a.methods.size, a.methods.size == b.methods.size
+  require every at in 0..a.methods.size {
+    is_reordered(a.methods[at].queries, b.methods[at].queries)
+  }
 
-pub proof fn corrected_scores_ignore_order(a: [Query], b: [Query], metric: Metric) {
-  require is_reordered(a, b)
-
-  claim if score(a, metric, corrected) returns x and score(b, metric, corrected) returns y {
+  claim if score(a, method, metric, corrected) returns x
+      and score(b, method, metric, corrected) returns y {
     x == y
   }
 
-  ranking.reordered_queries_rank_alike(a, b)
+  ranking.reordered_queries_rank_alike(a.methods[method].queries, b.methods[method].queries)
 }
 
 // A switch changes no metric that it isn't for.
 pub proof fn other_switches_are_ignored(
-  queries: [Query],
+  experiment: Experiment,
+  method: Size,
   metric: Metric,
   a: Conventions,
   b: Conventions,
@@ -106,7 +145,7 @@ pub proof fn other_switches_are_ignored(
 
   require if metric is :average_precision_at(_) { a.formula.divisor == b.formula.divisor }
 
-  claim if score(queries, metric, a) returns x {
-    score(queries, metric, b) returns _ and score(queries, metric, b) == x
+  claim if score(experiment, method, metric, a) returns x {
+    score(experiment, method, metric, b) returns _ and score(experiment, method, metric, b) == x
   }
 }

@@ -1,8 +1,8 @@
 import random
-import ./conventions { Duplicates, Ties }
+import ./conventions { Averaging, Duplicates, Empty, Ties }
 import ./experiment { Hit }
 import ./grades { with_grades }
-import ./helpers { Sketches, query_of }
+import ./helpers { Sketches, query_of, score_of }
 import ./model { max_hits, model_ndcg, model_score }
 import ./study { Study }
 
@@ -47,37 +47,47 @@ fn agrees_with_model(
 }
 
 fn corrected_score(queries: [Query], metric: Metric) -> Fraction {
-  score(queries, metric, corrected) else panic("there's a query")
+  score_of(queries, metric, corrected) else panic("there's a query")
 }
 
 test "each convention for empty queries leaves out its own" {
   queries = [query_of(1, "A1"), query_of(1, ""), query_of(0, "a1"), query_of(0, "b1")]
   (empty, counted) =
     each((Empty.zero, 4), (:skip_no_results, 3), (:skip_no_answers, 2), (:skip_both, 1))
-  expect is_score(score(queries, :recall(5), Conventions { ..corrected, empty }), 1, counted)
+  expect is_score(score_of(queries, :recall(5), Conventions { ..corrected, empty }), 1, counted)
 }
 
 test "pooling gives more weight to a query with more answers" {
   queries = [query_of(1, "A1"), query_of(4, "A1")]
-  expect is_score(score(queries, :recall(5), corrected), 5, 8)
-  expect is_score(score(queries, :recall(5), Conventions { ..corrected, averaging: :pooled }), 2, 5)
+  expect is_score(score_of(queries, :recall(5), corrected), 5, 8)
+  expect is_score(
+    score_of(queries, :recall(5), Conventions { ..corrected, averaging: :pooled }),
+    2,
+    5,
+  )
 }
 
 test "there's no score when every query is left out" {
-  expect score([query_of(1, "")], :recall(5), Conventions { ..corrected, empty: :skip_both })
+  expect score_of([query_of(1, "")], :recall(5), Conventions { ..corrected, empty: :skip_both })
     is none
+}
+
+test "wrong results aren't the same as none" {
+  conventions = Conventions { ..corrected, empty: :skip_no_results }
+  expect is_score(score_of([query_of(1, "a1")], :recall(5), conventions), 0, 1)
+  expect score_of([query_of(1, "")], :recall(5), conventions) is none
 }
 
 test "the largest cutoff doesn't overflow" {
   queries = [query_of(1, "A1"), query_of(1, "A1")]
   conventions = Conventions { ..corrected, averaging: each(Averaging.all) }
-  expect is_score(score(queries, :precision(Int.max_value()), conventions), 1, Int.max_value())
+  expect is_score(score_of(queries, :precision(Int.max_value()), conventions), 1, Int.max_value())
 }
 
 test "every score agrees with the plain model" (sketches: Sketches, conventions: Conventions) {
   queries = sketches.map(sketch => sketch.query())
   for metric in metrics {
-    expect agrees_with_model(score(queries, metric, conventions), queries, metric, conventions)
+    expect agrees_with_model(score_of(queries, metric, conventions), queries, metric, conventions)
   }
 }
 
@@ -98,7 +108,7 @@ test "every score of a study's files agrees with the plain join and model" (
       conventions = Conventions { ties, empty, duplicates, averaging, formula }
       metric = metrics[rng.below(metrics.size)]
       loaded = if metric is :ndcg(_) { graded } else { joined }
-      found = score(loaded.methods[at].queries, metric, conventions)
+      found = score(loaded, at, metric, conventions)
       expect agrees_with_model(found, method.queries, metric, conventions)
     }
   }
@@ -110,7 +120,7 @@ test "a tie of any size up to ten agrees with the plain model" {
   tie = "{"CDEFGHIJKL"[..correct]}{"cdefghijkl"[correct..size]}".char_list().map(id => "{id}2")
   queries = [query_of(correct + 2, "{each("A3", "a3")} {tie.join(" ")} B1")]
   for metric in metrics {
-    expect agrees_with_model(score(queries, metric, corrected), queries, metric, corrected)
+    expect agrees_with_model(score_of(queries, metric, corrected), queries, metric, corrected)
   }
 }
 
@@ -148,8 +158,8 @@ test "repeating a result or giving up on a query never raises a corrected score"
 test "a capped divisor changes MAP@k, but not MAP or R@k" {
   queries = [query_of(3, "A2 B1")]
   capped = Conventions { ..corrected, formula: Formula { divisor: :capped } }
-  expect is_score(score(queries, :average_precision_at(2), corrected), 2, 3)
-  expect is_score(score(queries, :average_precision_at(2), capped), 1, 1)
+  expect is_score(score_of(queries, :average_precision_at(2), corrected), 2, 3)
+  expect is_score(score_of(queries, :average_precision_at(2), capped), 1, 1)
   other = each(Metric.average_precision_at(4), :average_precision, :recall(2))
-  expect is_score(score(queries, other, capped), 2, 3)
+  expect is_score(score_of(queries, other, capped), 2, 3)
 }

@@ -2,23 +2,23 @@
 import parallel
 import ./conventions { Averaging, Conventions, Duplicates, Empty, Formula, Scope, Ties }
 import ./discounts { Discounts }
-import ./experiment { Method }
+import ./experiment { Experiment }
 import ./fraction { Fraction }
 import ./metric { Metric, scope_of }
 import ./printed { gap }
 import ./published { Cell }
 import ./ranking { Ranking, arrange_all }
-import ./scoring { Tally, average, score, tallies_of }
+import ./scoring { Tally, average, empty_rankings, score, tallies_of }
 
 // What one combination gives for each of the table's cells, in their order.
 pub data Trial { conventions: Conventions, scores: List<Fraction?> }
 
 // Each of the trial's scores is the one that `score` gives for its cell.
-pub spec fn has_true_scores(trial: Trial, methods: [Method], cells: [Cell]) -> Bool {
+pub spec fn has_true_scores(trial: Trial, experiment: Experiment, cells: [Cell]) -> Bool {
   trial.scores.size == cells.size and every at, cell in cells {
-    cell.method < methods.size
-      and score(methods[cell.method].queries, cell.metric, trial.conventions) returns _
-      and trial.scores[at] == score(methods[cell.method].queries, cell.metric, trial.conventions)
+    cell.method < experiment.methods.size
+      and score(experiment, cell.method, cell.metric, trial.conventions) returns _
+      and trial.scores[at] == score(experiment, cell.method, cell.metric, trial.conventions)
   }
 }
 
@@ -27,14 +27,18 @@ pub spec fn rounds_to(cell: Cell, found: Fraction?) -> Bool {
   found is some(value) and 2 * gap(cell.printed, value) <= value.bottom.value()
 }
 
-pub spec fn reproduces_cell(conventions: Conventions, methods: [Method], cell: Cell) -> Bool {
-  cell.method < methods.size
-    and score(methods[cell.method].queries, cell.metric, conventions) returns _
-    and rounds_to(cell, score(methods[cell.method].queries, cell.metric, conventions))
+pub spec fn reproduces_cell(conventions: Conventions, experiment: Experiment, cell: Cell) -> Bool {
+  cell.method < experiment.methods.size
+    and score(experiment, cell.method, cell.metric, conventions) returns _
+    and rounds_to(cell, score(experiment, cell.method, cell.metric, conventions))
 }
 
-pub spec fn reproduces_table(conventions: Conventions, methods: [Method], cells: [Cell]) -> Bool {
-  every cell in cells { reproduces_cell(conventions, methods, cell) }
+pub spec fn reproduces_table(
+  conventions: Conventions,
+  experiment: Experiment,
+  cells: [Cell],
+) -> Bool {
+  every cell in cells { reproduces_cell(conventions, experiment, cell) }
 }
 
 pub spec fn has_tried(trials: [Trial], conventions: Conventions) -> Bool {
@@ -64,26 +68,27 @@ pub fn table_scope(cells: [Cell]) -> Scope {
 // If a combination reproduces the table, so does the one with its untried switches corrected.
 pub proof fn untried_switches_hide_no_match(
   conventions: Conventions,
-  methods: [Method],
+  experiment: Experiment,
   cells: [Cell],
 ) {
   spec scope = Scope { has_ndcg: reports_ndcg(cells), has_map_at_k: reports_map_at_k(cells) }
   spec tried = Conventions { ..conventions, formula: conventions.formula.within(scope) }
   claim should_try(tried.formula, cells)
-  claim reproduces_table(tried, methods, cells) == reproduces_table(conventions, methods, cells)
+  claim reproduces_table(tried, experiment, cells)
+    == reproduces_table(conventions, experiment, cells)
 }
 
-pub fn try_all(methods: [Method], cells: [Cell]) -> List<Trial> {
-  require cells.all(cell => cell.method < methods.size)
+pub fn try_all(experiment: Experiment, cells: [Cell]) -> List<Trial> {
+  require cells.all(cell => cell.method < experiment.methods.size)
   claim every conventions: Conventions {
     has_tried(result, conventions) == should_try(conventions.formula, cells)
   }
 
-  claim every trial in result { has_true_scores(trial, methods, cells) }
+  claim every trial in result { has_true_scores(trial, experiment, cells) }
   claim result.all_distinct(trial => trial.conventions)
 
   formulas = table_scope(cells).formulas()
-  discounts = discounts_by_cell(methods, cells)
+  columns = columns_for(experiment, cells, formulas)
   var trials = List<Trial>()
   for i, ties in Ties.all {
     for j, duplicates in Duplicates.all {
@@ -93,58 +98,80 @@ pub fn try_all(methods: [Method], cells: [Cell]) -> List<Trial> {
             and (Int(c.ties) < i or (c.ties == ties and Int(c.duplicates) < j)))
       }
 
-      trials.append(try_ordering(methods, cells, discounts, formulas, ties, duplicates))
+      trials.append(try_ordering(experiment, cells, columns, formulas, ties, duplicates))
     }
   }
 
   trials
 }
 
-spec fn are_discounts_for(discounts: [Discounts], methods: [Method], cells: [Cell]) -> Bool {
-  discounts.size == cells.size and every at, cell in cells {
-    cell.method < methods.size
-      and cell.metric.discounts_for(methods[cell.method].queries) returns _
-      and discounts[at] == cell.metric.discounts_for(methods[cell.method].queries)
+// What every method's score for a metric shares. `judged` has the tallies for each formula.
+data Column { discounts: Discounts, judged: List<List<Tally>> }
+
+spec fn Column.is_for(self, experiment: Experiment, metric: Metric, formulas: [Formula]) -> Bool {
+  metric.discounts_for(experiment) returns _
+    and @discounts == metric.discounts_for(experiment)
+    and empty_rankings(experiment) returns _
+    and are_tallies_of(@judged, empty_rankings(experiment), metric, formulas, @discounts)
+}
+
+spec fn are_columns_for(
+  columns: Map<Metric, Column>,
+  experiment: Experiment,
+  cells: [Cell],
+  formulas: [Formula],
+) -> Bool {
+  every cell in cells {
+    columns.get(cell.metric) is some(column) and column.is_for(experiment, cell.metric, formulas)
   }
 }
 
-fn discounts_by_cell(methods: [Method], cells: [Cell]) -> List<Discounts> {
-  claim are_discounts_for(result, methods, cells)
+fn columns_for(experiment: Experiment, cells: [Cell], formulas: [Formula]) -> Map<Metric, Column> {
+  claim are_columns_for(result, experiment, cells, formulas)
 
-  cells.map(cell => cell.metric.discounts_for(methods[cell.method].queries))
+  rankings = empty_rankings(experiment)
+  var columns = Map<Metric, Column>()
+  for cell in cells {
+    if columns.has(cell.metric) { continue }
+    discounts = cell.metric.discounts_for(experiment)
+    judged = tallies_by_formula(rankings, cell.metric, formulas, discounts)
+    columns[cell.metric] = Column { discounts, judged }
+  }
+
+  columns
 }
 
 // Sorting and measuring take the time, so the combinations that agree on those share that work.
 fn try_ordering(
-  methods: [Method],
+  experiment: Experiment,
   cells: [Cell],
-  discounts: [Discounts],
+  columns: Map<Metric, Column>,
   formulas: [Formula],
   ties: Ties,
   duplicates: Duplicates,
 ) -> List<Trial> {
-  require cells.all(cell => cell.method < methods.size)
-  proved require are_discounts_for(discounts, methods, cells)
+  require cells.all(cell => cell.method < experiment.methods.size)
+  proved require are_columns_for(columns, experiment, cells, formulas)
   proved require formulas.all_distinct(formula => formula)
   claim every c: Conventions {
     has_tried(result, c)
       == (c.ties == ties and c.duplicates == duplicates and formulas.has(c.formula))
   }
 
-  claim every trial in result { has_true_scores(trial, methods, cells) }
+  claim every trial in result { has_true_scores(trial, experiment, cells) }
   claim result.all_distinct(trial => trial.conventions)
 
-  rankings = methods.map(method => arrange_all(method.queries, ties, duplicates))
+  rankings = experiment.methods.map(method => arrange_all(method.queries, ties, duplicates))
   tallies = parallel.filled_by(cells.size, at => {
     cell = cells[at]
-    tallies_by_formula(rankings[cell.method], cell.metric, formulas, discounts[at])
+    tallies_by_formula(rankings[cell.method], cell.metric, formulas, columns[cell.metric].discounts)
   })
 
   var trials = List<Trial>()
   for i, empty in Empty.all {
     for j, averaging in Averaging.all {
       for k, formula in formulas {
-        invariant every trial in trials { has_true_scores(trial, methods, cells) }
+        invariant every trial in trials { has_true_scores(trial, experiment, cells) }
         invariant every c: Conventions {
           has_tried(trials, c)
             == (c.ties == ties
@@ -158,18 +185,32 @@ fn try_ordering(
 
         invariant trials.all_distinct(trial => trial.conventions)
 
-        trials.push(Trial {
-          conventions: Conventions { ties, empty, duplicates, averaging, formula },
-          scores: List.filled_by(
-            cells.size,
-            at => average(tallies[at][k], cells[at].metric, empty, averaging),
-          ),
+        conventions = Conventions { ties, empty, duplicates, averaging, formula }
+        scores = List.filled_by(cells.size, at => {
+          metric = cells[at].metric
+          own = metric.own_part(formula)
+          average(tallies[at][k], columns[metric].judged[k], metric, own, empty, averaging)
         })
+
+        trials.push(Trial { conventions, scores })
       }
     }
   }
 
   trials
+}
+
+spec fn are_tallies_of(
+  tallies: [List<Tally>],
+  rankings: [Ranking],
+  metric: Metric,
+  formulas: [Formula],
+  discounts: Discounts,
+) -> Bool {
+  tallies.size == formulas.size and every at, formula in formulas {
+    tallies_of(rankings, metric, metric.own_part(formula), discounts) returns _
+      and tallies[at] == tallies_of(rankings, metric, metric.own_part(formula), discounts)
+  }
 }
 
 // The formulas that are alike for this metric share their work.
@@ -179,11 +220,7 @@ fn tallies_by_formula(
   formulas: [Formula],
   discounts: Discounts,
 ) -> List<List<Tally>> {
-  claim result.size == formulas.size
-  claim every at, formula in formulas {
-    tallies_of(rankings, metric, metric.own_part(formula), discounts) returns _
-      and result[at] == tallies_of(rankings, metric, metric.own_part(formula), discounts)
-  }
+  claim are_tallies_of(result, rankings, metric, formulas, discounts)
 
   var found = List<List<Tally>>()
   for at, formula in formulas {

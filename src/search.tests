@@ -1,25 +1,25 @@
-import ./experiment
+import ./experiment { load }
 import ./fraction { nat }
-import ./helpers { Sketches, every_combination, query_of }
+import ./helpers { PlainMethod, Sketch, Sketches, every_combination, experiment_of, query_of }
 import ./lab { Lab }
 import ./metric { Metric }
 import ./model { model_score }
 import ./printed { Printed, Style }
 import ./published { read_table }
 
-fn matches(methods: [Method], cells: [Cell]) -> List<Conventions> {
-  matching(try_all(methods, cells), cells).map(trial => trial.conventions)
+fn matches(experiment: Experiment, cells: [Cell]) -> List<Conventions> {
+  matching(try_all(experiment, cells), cells).map(trial => trial.conventions)
 }
 
 test "data with no ties, repeats or empty queries matches every combination" {
-  methods = [Method { name: "m", queries: [query_of(1, "a2 B1")] }]
-  expect matches(methods, read_table("method MAP\nm 0.500", ["m"])) == every_combination()
-  expect matches(methods, read_table("method MAP MRR\nm 0.500 0.501", ["m"])).is_empty()
+  experiment = experiment_of([PlainMethod { name: "m", queries: [query_of(1, "a2 B1")] }])
+  expect matches(experiment, read_table("method MAP\nm 0.500", ["m"])) == every_combination()
+  expect matches(experiment, read_table("method MAP MRR\nm 0.500 0.501", ["m"])).is_empty()
 }
 
 test "having no score doesn't reproduce a zero" {
-  methods = [Method { name: "m", queries: [query_of(1, "")] }]
-  found = matches(methods, read_table("method MAP\nm 0.0", ["m"]))
+  experiment = experiment_of([PlainMethod { name: "m", queries: [query_of(1, "")] }])
+  found = matches(experiment, read_table("method MAP\nm 0.0", ["m"]))
   expect found == every_combination().filter(conventions => not conventions.empty.skips_no_results)
 }
 
@@ -29,7 +29,13 @@ test "the matches are just those that the plain model finds" (
   second: Sketches,
   hidden: Conventions,
 ) {
-  methods = [first, second].map(sketches => Method {
+  // Both methods have the same answers, and the second may rank fewer of their queries.
+  others = List.filled_by(first.size, at => Sketch {
+    answers: first[at].answers,
+    lines: if at < second.size { second[at].lines } else { [] },
+  })
+
+  methods = [first[..], others[..]].map(sketches => PlainMethod {
     name: "m",
     queries: sketches.map(sketch => sketch.query()),
   })
@@ -54,7 +60,7 @@ test "the matches are just those that the plain model finds" (
 
   // The hidden formula is for none of these metrics.
   expect expected.has(Conventions { ..hidden, formula: Formula {} })
-  expect matches(methods, cells) == expected
+  expect matches(experiment_of(methods), cells) == expected
 }
 
 test "a table that the old module printed is traced to its shortcuts" (sketches: Sketches) {
@@ -68,7 +74,7 @@ test "a table that the old module printed is traced to its shortcuts" (sketches:
 
   cells = read_table(Lab.old_table(rankings, answers), ["m"])
   expect cells.size == 4
-  expect matches(experiment.load(rankings, answers).methods, cells).has(Conventions {
+  expect matches(load(rankings, answers), cells).has(Conventions {
     ties: :best_case,
     empty: :skip_no_results,
     duplicates: :keep_all,

@@ -1,6 +1,7 @@
 // Whole experiments drawn from a seed: their files, and what a plain join makes of them.
 import random { Rng }
-import ./experiment { Grade, Hit, Method, Query }
+import ./experiment { Grade, Hit, Query }
+import ./helpers { PlainMethod }
 
 // As text, these sort differently than they would by number, by length or without case.
 const documents: List<Text> = [
@@ -144,8 +145,8 @@ pub fn Study.answers(self) -> Text {
   @judgments.map(line => "{line.query} 0 {line.document} {line.grade}\n").join("")
 }
 
-pub fn Study.methods(self) -> List<Method> {
-  @names.map(name => Method { name, queries: @queries.map(query => @joined(name, query)) })
+pub fn Study.methods(self) -> List<PlainMethod> {
+  @names.map(name => PlainMethod { name, queries: @queries.map(query => @joined(name, query)) })
 }
 
 fn Study.joined(self, method: Str, query: Str) -> Query {
@@ -158,5 +159,5 @@ fn Study.joined(self, method: Str, query: Str) -> Query {
     is_listed: listed.any(answer => answer.document == line.document),
   })
 
-  Query { answer_grades: correct.map(answer => Grade(answer.grade)).sorted(), hits }
+  Query { id: query, answer_grades: correct.map(answer => Grade(answer.grade)).sorted(), hits }
 }
