@@ -4,7 +4,9 @@ import ./helpers { PlainMethod, combinations_for, every_combination }
 import ./model { model_score }
 import ./model_brief { check_folded_list }
 import ./model_report { Reported, expected_report, hundredths_of, two_places }
-import ./model_warnings { expected_warnings, rising_warning, tied_warning, unlisted_warning }
+import ./model_warnings {
+  expected_warnings, percent_warning, rising_warning, tied_warning, unlisted_warning,
+}
 import ./study { Study }
 
 const rankings: [u8] = embed "../example/rankings.txt"
@@ -1235,5 +1237,63 @@ test "that mark goes by the metric's own scores, whatever the rest of the table 
 
         """,
     }
+  })
+}
+
+test "percentages without their sign get a hint" with scenarios {
+  reported = "method P@1 P@2 MRR\nm 100% 50.0 100.0\n"
+  with_example(() => {
+    expect explain_files(two_results, "q1 0 d1 1\n", reported, "--brief") == CommandResult {
+      exit_code: 1,
+      stdout: """
+        Not reproduced. None of the 120 combinations matches every printed digit.
+        The closest match 1 of the 3 scores:
+
+        ties  empty  duplicates  averaging
+        any   any    any         any        m P@2 is 0.5, not 50.0; m MRR is 1.0, not 100.0
+
+        Under the corrected conventions (average, zero, keep-best, per-query):
+
+        method  metric  published  corrected
+        m       P@1     100%       100%
+        m       P@2     50.0       0.5
+        m       MRR     100.0      1.0
+
+        The winning method:
+
+        metric  published  corrected  winner
+        P@1     m          m          same
+        P@2     m          m          same
+        MRR     m          m          same
+
+        """,
+      stderr: percent_warning("m", "P@2", "50.0"),
+    }
+  })
+}
+
+test "a score above 1 gets no hint if the table is reproduced" with scenarios {
+  ranked = "q1 Q0 d1 1 9 m\nq1 Q0 d1 2 8 m\n"
+  with_example(() => {
+    expect explain_files(ranked, "q1 0 d1 1\n", "method R@2\nm 2.00\n", "--brief")
+      == CommandResult {
+        stdout: """
+          Reproduced. Every printed digit is matched by 40 of 120 combinations:
+
+          ties  empty  duplicates  averaging
+          any   any    keep-all    any
+
+          Under the corrected conventions (average, zero, keep-best, per-query):
+
+          method  metric  published  corrected
+          m       R@2     2.00       1.00
+
+          The winning method:
+
+          metric  published  corrected  winner
+          R@2     m          m          same
+
+          """,
+      }
   })
 }

@@ -17,6 +17,11 @@ pub fn unlisted_warning(method: Str) -> Text {
     + "the two files may spell their ids differently\n"
 }
 
+pub fn percent_warning(method: Str, metric: Str, score: Str) -> Text {
+  "rescore: {method}'s {metric} is {score}, which is above 1; "
+    + "if the table is in percentages, end each score with %\n"
+}
+
 pub fn expected_warnings(study: Study) -> Text {
   mentioned = Set.of(study.judgments.map(line => line.query))
   left_out = Set.of(study.saved.map(line => line.query)).difference(mentioned).keys().sorted()
