@@ -374,10 +374,18 @@ fn check_brief(full: CommandResult) {
 fn check_report(drawn: Study, metrics: [Metric], edit rng: random.Rng) {
   methods = drawn.methods()
   write_study(drawn)
-  expected = expected_report(methods, publish(methods, metrics, edit rng))
+  reported = publish(methods, metrics, edit rng)
+  expected = expected_report(methods, reported)
   result = run_command("explain rankings answers table")
   expect plain_lines(result.stdout) == expected
   expect result.exit_code == if expected[0].starts_with("Reproduced") { 0 } else { 1 }
+
+  var warnings = expected_warnings(drawn)
+  if result.exit_code == 1 and reported.first_where(cell => cell.hundredths > 100) is some(cell) {
+    warnings.add(percent_warning(methods[cell.method].name, cell.metric.label(), cell.text()))
+  }
+
+  expect result.stderr == warnings
   check_brief(result)
 }
 
@@ -1295,5 +1303,42 @@ test "a score above 1 gets no hint if the table is reproduced" with scenarios {
 
           """,
       }
+  })
+}
+
+// A score as a table may have it, and how the hint spells it if it calls for one.
+table Spelling | word: Str                    | hinted: Str? {
+  dash         | "-"                          | none
+  fraction     | ".475"                       | none
+  one          | "01.000"                     | none
+  percentage   | "47.5%"                      | none
+  over_a_whole | "150%"                       | none
+  bare         | "47.5"                       | "47.5"
+  whole        | "2"                          | "2"
+  padded       | "007.50"                     | "7.50"
+  barely_over  | "1.000000000000000000000001" | "1.000000000000000000000001"
+}
+
+// Nothing reproduces the last score. The rows aren't in the order of the methods' names.
+test "the hint names the first score above 1, after every other warning" (
+  scores: [Spelling; 4],
+  has_mark: Bool,
+) with scenarios {
+  [a, b, c, d] = scores
+  reported = "method map p@5 MRR\nn {a.word} {b.word} -\nm {c.word} {d.word} 0.9\n"
+  mark = if has_mark { "\u{feff}" } else { "" }
+  with_example(() => {
+    usual = explain_files(doubtful_rankings, "{mark}q 0 a 1\n", "method MRR\nm 0.9\n").stderr
+    expect usual.contains("byte-order mark") == has_mark
+
+    var hint = ""
+    for at, score in reverse scores {
+      if score.hinted is some(word) {
+        hint = percent_warning(["n", "m"][at / 2], ["MAP", "P@5"][at % 2], word)
+      }
+    }
+
+    result = explain_files(doubtful_rankings, "{mark}q 0 a 1\n", reported)
+    expect result.exit_code == 1 and result.stderr == usual + hint
   })
 }
