@@ -13,7 +13,8 @@ None.
    misreading a file, a leading byte-order mark included.
 6. Input that can't be understood is refused, and is never scored as if it were something else.
 7. A method gets the warnings on rising scores, on results that all tie and on ids that don't meet,
-   once each, exactly when their rules in README.md say so.
+   once each, exactly when their rules in README.md say so. So does a table get the one on
+   percentages.
 8. Those warnings never change a score, standard output or the exit code, so a table that the old
    module printed from backward rankings is still traced.
 9. Unless `keep-all` is combined with `judged`, an nDCG is never above 1, and a query with a correct
@@ -37,6 +38,8 @@ None.
 - Warnings about the rankings are printed as soon as those and the answers are accepted, so they come
   before any complaint about a table's contents. A bad switch or a file that can't be read stops the
   command before that.
+- The warnings on percentages and on a byte-order mark follow the report, so a run that can't write
+  its report ends without them.
 - Answers that mark one document both right and wrong for a query are refused.
 - The grades that an nDCG can't use are looked for last, once the files and the table are otherwise
   accepted. Every line of the answers counts, even if no method ranked its document.

@@ -127,8 +127,8 @@ first line at fault, which for a pair is the later one.
 
 ## Warnings
 Some mistakes can't be proved from the files, so both commands just warn of them, on standard error.
-They check every method in the rankings, whatever the table and the switches are. A warning changes
-no score, nothing on standard output and no exit code.
+For the first three below, they check every method in the rankings, whatever the table and the
+switches are. A warning changes no score, nothing on standard output and no exit code.
 
 **Rankings that are read backward.** Take the queries that the answers mention, and in which a method
 saved at least two different scores. Such a query *rises* if, in the order that the method's lines
@@ -157,10 +157,18 @@ answers list together, at any grade:
 That includes a method whose queries the answers never mention. One id that meets is enough to
 silence this warning, however many others are misspelled.
 
-These warnings follow the one on queries that are left out because the answers don't mention them.
+These three warnings follow the one on queries that are left out because the answers don't mention them.
 They go in the order that `score` lists the methods, and a method with two gets them in the order
-above. Refused rankings or answers get neither, though the warnings do come before a refusal of grades
+above. Refused rankings or answers get none of them, though the warnings do come before a refusal of grades
 that nDCG can't use.
+
+**Percentages without `%`.** Only `explain` gives this one, once, after every other warning. If the
+table isn't reproduced, and it has a score above 1 with no `%`:
+
+    rescore: METHOD's METRIC is SCORE, which is above 1; if the table is in percentages, end each score with %
+
+It names the first such score, row by row and left to right, spelled as in the report. The table is
+still read as it's written. Percentages of 1 or less go unnoticed.
 
 ## Metrics and conventions
 For each query, a metric is the credit that was earned over the credit that was possible.
@@ -247,7 +255,9 @@ finish, and don't rule out a crash or a slow run.
   for a method, exactly when their rules say so, in that order and with the right N and M. A method
   whose results are all saved best first is never said to rise. The code that prints them can't write
   to standard output, or return an error. Finding which queries and results the answers list is only
-  tested.
+  tested. For the hint on percentages, a score qualifies exactly when it's above 1 with no `%`, and
+  printing the hint can't reach standard output or fail. When it's printed, and which score it names,
+  is only tested.
 - **Input.** Rankings and answers reach the old module's join only after passing the check for lines
   that it would misread. That the check catches those lines is only tested.
 
@@ -268,7 +278,8 @@ ties, repeats, empty queries, and ids such as `d9` and `d10`.
 - **Printing the warnings.** Both commands' standard error is compared with a plain model's, on
   drawn files that are tied, reordered and misspelled, for up to five results a query. Their standard
   output and exit codes are compared with a model that knows nothing of warnings. The built program
-  is also tried on a million backward lines, and with a standard error that can't be written.
+  is also tried on a million backward lines, and with a standard error that can't be written. The
+  hint on percentages is checked on drawn tables, whose scores are spelled in nine ways.
 - **Shuffling the lines of the files** changes no corrected score or winner in either command, for
   up to 40 results a query. `score` is also tried on a million lines.
 - **A table that the old module printed is traced to its shortcuts,** for up to 40 results a query,

@@ -12,7 +12,7 @@ import ./grades { is_regraded, with_grades }
 import ./lab { Lab }
 import ./metric { Metric, metric_names, scope_of }
 import ./printed { Places, Style }
-import ./published
+import ./published { Cell }
 import ./report
 import ./screen
 import ./search { reports_ndcg, reproduces_table }
@@ -134,6 +134,7 @@ fn run_explain(rankings: Path, answers: Path, table: Path, options: Explaining) 
 
   warn_of_mark(:rankings, rankings_text)
   warn_of_mark(:answers, answers_text)
+  warn_of_percentages(cells, graded)
   1
 }
 
@@ -142,6 +143,15 @@ fn warn_of_mark(source: screen.Source, text: Str) {
   if not text.starts_with(byte_order_mark) { return }
   effect = "the old module reads as part of a query's id"
   io.print_error("rescore: the {source.name} begin with a byte-order mark, which {effect}")
+}
+
+fn warn_of_percentages(cells: [Cell], loaded: Experiment) uses Stderr {
+  claim succeeds
+
+  cell = cells.first_where(cell => cell.printed.looks_like_percentage()) else return
+  score = "{loaded.methods[cell.method].name}'s {cell.metric.label()} is {cell.printed.text()}"
+  advice = "if the table is in percentages, end each score with %"
+  io.print_error("rescore: {score}, which is above 1; {advice}")
 }
 
 fn run_score(rankings: Path, answers: Path, options: Scoring) -> u8 {

@@ -39,6 +39,13 @@ pub fn Printed.value(self) -> Fraction {
   Fraction { top: @digits, bottom: @style.scale() }
 }
 
+// Only repeated documents can take a score above 1, so such a number may be missing its %.
+pub fn Printed.looks_like_percentage(self) -> Bool {
+  claim result == (not @style.is_percent and @digits.value() > big.power(10, @style.places))
+
+  not @style.is_percent and @digits.compare(@style.scale()) > 0
+}
+
 // Rounds to the nearest number of this style, and a half upward.
 pub fn Style.round(self, score: Fraction) -> Printed {
   claim result.style == self and result.fit(score) != :misses
