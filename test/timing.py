@@ -1,5 +1,6 @@
 """Compares how long two runs of the built program take."""
 import os
+import pathlib
 import subprocess
 import time
 
@@ -28,3 +29,22 @@ def check_about_as_fast(name, args, easy_args):
             return output, easy_output
 
     raise AssertionError(f"{name} is too slow")
+
+
+def write_answers(file, queries, answers):
+    pathlib.Path(file).write_text("".join(f"{q} 0 d{d} 1\n" for q in queries for d in answers[q]))
+
+
+def check_orders(name, scores, answers, orders):
+    """Takes each query's scores and correct documents. Each order is compared with shortest first."""
+    pathlib.Path("rankings").write_text(
+        "".join(f"{q} Q0 d{d} 0 {score} m\n" for q in scores for d, score in enumerate(scores[q], 1))
+    )
+    write_answers("easy", sorted(scores, key=lambda q: len(scores[q])), answers)
+    pathlib.Path("table").write_text(output_of("score", "rankings", "easy", "--places", "12"))
+    for order, queries in orders.items():
+        write_answers("answers", queries, answers)
+        reports = check_about_as_fast(
+            f"{name}, {order}", ["explain", "rankings", "answers", "table"], ["explain", "rankings", "easy", "table"]
+        )
+        assert reports[0] == reports[1], reports
