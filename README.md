@@ -288,9 +288,11 @@ ties, repeats, empty queries, and ids such as `d9` and `d10`.
 - **Refusing bad input,** by examples. Some 22,000 spellings of a score or a grade are also compared
   with a second parser, and every character that Unicode calls invisible is tried in an id.
 - **Time.** Up to 40 methods take at most three times as long as one, if the others rank few of the
-  queries. Fifteen shapes of query, each with 100,000 results, take at most 20 times as long to score
-  as a plain one. A table of nDCG@10, MRR@10 and MAP@100 over a million lines is traced in under a
-  minute, for two methods with 250 queries or 5,000.
+  queries. With long queries among short ones, `explain` takes at most three times as long for the
+  orders of the answers that are tried as with the shortest first. Fifteen shapes of query, each with
+  100,000 results, take at most 20 times as long to score as a plain one. A table of nDCG@10, MRR@10
+  and MAP@100 over a million lines is traced in under a minute, for two methods with 250 queries or
+  5,000.
 
 Each run checks that what Python returns has the right types, that no judged query has a score
 of NaN, that each of a method's queries has results, that adding grades leaves each query as many

@@ -4,7 +4,7 @@ import ./conventions { Averaging, Conventions, Empty, Formula, corrected }
 import ./dcg
 import ./discounts { Discounts }
 import ./experiment { Experiment, Method, Query }
-import ./fraction { Fraction, nat }
+import ./fraction { Fraction, Sum, nat }
 import ./metric { Credit, Metric }
 import ./ranking { Ranking, arrange_all, is_reordered }
 
@@ -49,9 +49,18 @@ pub fn empty_rankings(experiment: Experiment) -> List<Ranking> {
 // added up once, however many ways they're then averaged.
 pub data Tally {
   has_answers: Bool,
+  query_count: Size,
+  scores: Fraction,
+  earned: Fraction,
+  possible: Nat,
+}
+
+// One long query can bring a huge denominator. A Sum keeps that out of most of the additions,
+// wherever the query comes.
+data RunningTally {
   query_count: Size = 0,
-  scores: Fraction = Fraction.zero(),
-  earned: Fraction = Fraction.zero(),
+  scores: Sum = Sum(),
+  earned: Sum = Sum(),
   possible: Nat = Nat.zero(),
 }
 
@@ -61,21 +70,27 @@ pub fn tallies_of(
   formula: Formula,
   discounts: Discounts,
 ) -> List<Tally> {
-  var tallies = Map<Bool, Tally>()
+  var tallies = Map<Bool, RunningTally>()
   for ranked in rankings {
-    has_answers = not ranked.answer_grades.is_empty()
-    edit tally = tallies.get_or_insert_by(has_answers, () => Tally { has_answers })
+    edit tally =
+      tallies.get_or_insert_by(not ranked.answer_grades.is_empty(), () => RunningTally {})
     tally.add(metric, metric.credit(ranked, formula, discounts))
   }
 
-  tallies.values()
+  tallies.map((has_answers, tally) => Tally {
+    has_answers,
+    query_count: tally.query_count,
+    scores: tally.scores.total(),
+    earned: tally.earned.total(),
+    possible: copy tally.possible,
+  })
 }
 
-fn Tally.add(edit self, metric: Metric, credit: Credit) {
+fn RunningTally.add(edit self, metric: Metric, take credit: Credit) {
   @query_count += 1
-  @scores = @scores.plus(metric.query_score(credit))
-  @earned = @earned.plus(credit.earned)
+  @scores.add(metric.query_score(credit))
   @possible = @possible.add(credit.possible)
+  @earned.add(take credit.earned)
 }
 
 // `ranked` has the method's own queries, and `judged` has the empty rankings of all of them. Both
