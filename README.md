@@ -44,12 +44,28 @@ To see the scores under one combination:
     tmp/rescore score example/rankings.txt example/answers.txt --ties best-case -m P@3 -m MAP --places 4
 
 The exit code is 0 for success, 1 if the table isn't reproduced, 2 for bad input, and 3 if the
-output couldn't be written. `explain` takes about 450 MB and 6 to 20 seconds for a million ranked
-lines, in queries of up to 100,000 results. One tie of a million results takes half a minute, and
-several times that if half of them are correct.
+output couldn't be written.
 
-A table of nDCG@10, MRR@10 and MAP@100 over a million lines takes up to about 20 seconds on four
-cores, with 250 queries or 5,000, and up to 100 methods.
+## Time and memory
+These are `explain`'s figures for a million ranked lines, measured by hand on four cores. Another
+machine, or a busy one, can take twice as long. Memory includes Python's process. Other columns
+weren't timed, and each one adds to the time.
+
+| Methods | Each method's queries | P@5, R@5, MRR and MAP | nDCG@10, MRR@10 and MAP@100 | Memory |
+|-|-|-|-|-|
+| 2 to 100 | 200 to 5,000, of 40 to 1,000 results | 7 s | 8 s | 400 MB |
+| 1 | 10 of 100,000 results, half of them correct | 20 s | 8 s | 420 MB |
+| 1 | 100,000 of 10 results | 9 s | 17 s | 480 MB |
+| 1 | one of 100,000 results and 180,000 of 5, in any order | 15 s | 22 s | 600 MB |
+| 100 | 5,000 of 2 results | 12 s | 22 s | 600 MB |
+| 1 | a million of 1 result | 22 s | 45 to 60 s | 1.1 GB |
+
+With the first set of columns, one tie of a million results takes half a minute, and about four
+minutes if half of them are correct.
+
+The answers are paid for once, and a query that a method didn't rank costs that method next to
+nothing. With answers for 500,000 queries, 20 methods that ranked 50 of them take 2 to 3 s and 240 MB,
+as one method does, in either command and with either set of columns.
 
 ## A graded example
 example/graded-answers.txt grades the same correct answers from 1 to 3, and

@@ -103,3 +103,8 @@ Each follows the written rules, but can mislead with nothing on standard error.
 - **The old module's own scores aren't reproduced if they're pasted unrounded.** Printed as `evaluate`
   returns them for example/, 4 of the 12 miss, and the exit code is 1. The near misses do show that
   only the 16th digit differs.
+
+## Since those reviews
+Bugs 1 and 3 are mended, and the owner has settled bug 2: a form feed at the end of a line stays
+accepted. Percentages without `%` and a run whose order is only in RANK now get warnings, and a
+verdict that comes from rounding alone says so. The other questions for the owner are still open.
