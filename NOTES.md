@@ -13,8 +13,8 @@ None.
    misreading a file, a leading byte-order mark included.
 6. Input that can't be understood is refused, and is never scored as if it were something else.
 7. A method gets the warnings on rising scores, on results that all tie and on ids that don't meet,
-   once each, exactly when their rules in README.md say so. So does a table get the one on
-   percentages.
+   once each, exactly when their rules in README.md say so. The same goes for a table and the
+   warning on percentages.
 8. Those warnings never change a score, standard output or the exit code, so a table that the old
    module printed from backward rankings is still traced.
 9. Unless `keep-all` is combined with `judged`, an nDCG is never above 1, and a query with a correct
