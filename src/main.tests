@@ -9,21 +9,81 @@ import ./model_warnings {
 }
 import ./study { Study }
 
-const rankings: [u8] = embed "../example/rankings.txt"
-const answers: [u8] = embed "../example/answers.txt"
-const table: [u8] = embed "../example/published.txt"
+pub const example_rankings: [u8] = embed "../example/rankings.txt"
+pub const example_answers: [u8] = embed "../example/answers.txt"
+pub const example_table: [u8] = embed "../example/published.txt"
 
-fn with_example(scene: fn()) {
+pub fn on_empty_disk(scene: fn()) { scenarios.run(main, autostart: false, scene) }
+
+// The disk begins with the files rankings, answers and table, from example/.
+pub fn with_example(scene: fn()) {
   scenarios.run(
     main,
     autostart: false,
-    files: [("rankings", rankings), ("answers", answers), ("table", table)],
+    files: [("rankings", example_rankings), ("answers", example_answers), ("table", example_table)],
     scene,
   )
 }
 
-fn refused(message: Str) -> CommandResult {
+pub fn score_files(rankings: Str, answers: Str, switches: Str) -> CommandResult {
+  write_file("r", rankings)
+  write_file("a", answers)
+  run_command("score r a {switches}")
+}
+
+pub fn explain_files(
+  rankings: Str,
+  answers: Str,
+  reported: Str,
+  switches: Str = "",
+) -> CommandResult {
+  write_file("r", rankings)
+  write_file("a", answers)
+  write_file("t", reported)
+  run_command("explain r a t {switches}")
+}
+
+pub fn write_study(drawn: Study) {
+  write_file("rankings", drawn.rankings())
+  write_file("answers", drawn.answers())
+}
+
+pub fn switches_for(chosen: Conventions) -> Text {
+  switches = "--ties {chosen.ties.name} --empty {chosen.empty.name} "
+    + "--duplicates {chosen.duplicates.name} --averaging {chosen.averaging.name}"
+  switches.replace("_", "-")
+}
+
+pub fn refused(message: Str) -> CommandResult {
   CommandResult { exit_code: 2, stderr: "rescore: {message}\n" }
+}
+
+// The lines that aren't blank, with single spaces between their words.
+pub fn plain_lines(text: Str) -> List<Text> {
+  text.lines().filter(line => not line.is_blank()).map(line => line.words().list().join(" "))
+}
+
+// The plain model's table of MAP, to two places.
+pub fn expected_scores(methods: [PlainMethod], chosen: Conventions) -> List<Text> {
+  rows = methods.map(method => {
+    (top, bottom) = model_score(method.queries, :average_precision, chosen)
+    "{method.name} {two_places(hundredths_of(top, bottom))}"
+  })
+
+  ["method MAP"] + rows
+}
+
+// Takes what `explain` gave without --brief. With it, only the list of combinations may differ.
+pub fn check_brief(full: CommandResult) {
+  brief = run_command("explain rankings answers table --brief")
+  var paragraphs = brief.stdout.split_text("\n\n").list()
+  if not full.stdout.contains("None matches even one score.") {
+    full_list = full.stdout.split_text("\n\n").list()[1]
+    check_folded_list(paragraphs[1], full_list)
+    paragraphs[1] = full_list
+  }
+
+  expect CommandResult { ..brief, stdout: paragraphs.join("\n\n") } == full
 }
 
 test "score uses the corrected conventions unless it's told otherwise" with scenarios {
@@ -70,7 +130,7 @@ test "the warning counts each query that was left out once" with scenarios {
 }
 
 test "a score with nothing to divide by prints as a dash" with scenarios {
-  with_example(() => {
+  on_empty_disk(() => {
     write_file("few", "q Q0 a 1 1 m\n")
     write_file("wrong", "q 0 a 0\n")
     expect run_command("score few wrong -m MAP -m MRR --averaging pooled")
@@ -165,7 +225,7 @@ test "explain traces the example to the old shortcuts" with scenarios {
 
 test "one wrong digit is enough to fail" with scenarios {
   with_example(() => {
-    write_file("typo", table.replace("0.552", "0.553"))
+    write_file("typo", example_table.replace("0.552", "0.553"))
     result = run_command("explain rankings answers typo")
     expect result.exit_code == 1 and result.stdout.contains("votes MAP is 0.552, not 0.553\n")
   })
@@ -184,16 +244,16 @@ test "a table of percentages is traced, and corrected in percentages" with scena
 
 test "a file's own byte-order mark is ignored, and is named if the old module tripped on it"
     with scenarios {
-  (name, contents) = each(("rankings", rankings), ("answers", answers))
+  (name, contents) = each(("rankings", example_rankings), ("answers", example_answers))
   with_example(() => {
     unmarked = run_command("explain rankings answers table")
     write_file(name, concat(["\u{feff}", contents]))
-    write_file("table", concat(["\u{feff}\n", table]))
+    write_file("table", concat(["\u{feff}\n", example_table]))
     expect run_command("explain rankings answers table") == unmarked
 
-    [ranked, judged] = ["rankings", "answers"].filter_map(file => scenarios.read_file(file))
+    [rankings, answers] = ["rankings", "answers"].filter_map(file => scenarios.read_file(file))
       else panic("both files exist")
-    write_file("table", Lab.old_table(ranked, judged))
+    write_file("table", Lab.old_table(rankings, answers))
     result = run_command("explain rankings answers table")
     expect result.exit_code == 1
     expect result.stderr
@@ -204,7 +264,8 @@ test "a file's own byte-order mark is ignored, and is named if the old module tr
 }
 
 test "lines may end in a lone CR, as they may for the old module" with scenarios {
-  (name, contents) = each(("rankings", rankings), ("answers", answers), ("table", table))
+  (name, contents) =
+    each(("rankings", example_rankings), ("answers", example_answers), ("table", example_table))
   with_example(() => {
     usual = run_command("explain rankings answers table")
     write_file(name, contents.replace("\n", "\r"))
@@ -248,21 +309,11 @@ test "explain refuses a bad table" with scenarios {
   })
 }
 
-fn write_study(drawn: Study) {
-  write_file("rankings", drawn.rankings())
-  write_file("answers", drawn.answers())
-}
-
-// The lines that aren't blank, with single spaces between their words.
-fn plain_lines(text: Str) -> List<Text> {
-  text.lines().filter(line => not line.is_blank()).map(line => line.words().list().join(" "))
-}
-
 test "the old module's table of several methods is traced to its shortcuts" (seed: u64)
     with scenarios {
   var rng = random.new(seed)
   drawn = Study.draw(edit rng, 40)
-  with_example(() => {
+  on_empty_disk(() => {
     write_study(drawn)
     write_file("table", Lab.old_table(drawn.rankings(), drawn.answers()))
     result = run_command("explain rankings answers table")
@@ -272,27 +323,11 @@ test "the old module's table of several methods is traced to its shortcuts" (see
   })
 }
 
-fn switches_for(chosen: Conventions) -> Text {
-  switches = "--ties {chosen.ties.name} --empty {chosen.empty.name} "
-    + "--duplicates {chosen.duplicates.name} --averaging {chosen.averaging.name}"
-  switches.replace("_", "-")
-}
-
-// The plain model's table of MAP, to two places.
-fn expected_scores(methods: [PlainMethod], chosen: Conventions) -> List<Text> {
-  rows = methods.map(method => {
-    (top, bottom) = model_score(method.queries, :average_precision, chosen)
-    "{method.name} {two_places(hundredths_of(top, bottom))}"
-  })
-
-  ["method MAP"] + rows
-}
-
 test "score prints the plain model's scores under any switches" (seed: u64) with scenarios {
   var rng = random.new(seed)
   drawn = Study.draw(edit rng, 7)
   chosen = every_combination()[rng.below(120)]
-  with_example(() => {
+  on_empty_disk(() => {
     write_study(drawn)
     result = run_command("score rankings answers -m MAP --places 2 {switches_for(chosen)}")
     expect plain_lines(result.stdout) == expected_scores(drawn.methods(), chosen)
@@ -319,7 +354,7 @@ test "shuffling the files' lines changes no corrected score or winner" (seed: u6
   var shuffled = copy drawn
   rng.shuffle(edit shuffled.saved)
   rng.shuffle(edit shuffled.judgments)
-  with_example(() => {
+  on_empty_disk(() => {
     for (metrics, places) in [("P@1 P@5 R@5 R@10 MRR MAP", 30), ("nDCG@3 nDCG MRR@2 MAP@5", 20)] {
       expect corrected_output(shuffled, metrics, places) == corrected_output(drawn, metrics, places)
     }
@@ -358,19 +393,6 @@ fn publish(methods: [PlainMethod], metrics: [Metric], edit rng: random.Rng) -> L
   reported
 }
 
-// Takes what `explain` gave without --brief. With it, only the list of combinations may differ.
-fn check_brief(full: CommandResult) {
-  brief = run_command("explain rankings answers table --brief")
-  var paragraphs = brief.stdout.split_text("\n\n").list()
-  if not full.stdout.contains("None matches even one score.") {
-    full_list = full.stdout.split_text("\n\n").list()[1]
-    check_folded_list(paragraphs[1], full_list)
-    paragraphs[1] = full_list
-  }
-
-  expect CommandResult { ..brief, stdout: paragraphs.join("\n\n") } == full
-}
-
 fn check_report(drawn: Study, metrics: [Metric], edit rng: random.Rng) {
   methods = drawn.methods()
   write_study(drawn)
@@ -394,7 +416,7 @@ test "the whole report is what the plain model says" (seed: u64) with scenarios 
   var rng = random.new(seed)
   drawn = Study.draw(edit rng, 7)
   metrics = [Metric.precision(2), :recall(3), :reciprocal_rank, :average_precision]
-  with_example(() => check_report(drawn, metrics, edit rng))
+  on_empty_disk(() => check_report(drawn, metrics, edit rng))
 }
 
 // Any column but the first may turn out to have only dashes.
@@ -404,7 +426,7 @@ test "so is the report on the columns that papers print" (seed: u64) with scenar
   drawn = Study.draw(edit rng, 4)
   var metrics = [Metric.reciprocal_rank_at(2), :average_precision_at(2), :ndcg(2), :ndcg(none)]
   rng.shuffle(edit metrics)
-  with_example(() => check_report(drawn, metrics[..2], edit rng))
+  on_empty_disk(() => check_report(drawn, metrics[..2], edit rng))
 }
 
 fn with_rank_and_score_swapped(text: [u8]) -> Text {
@@ -420,7 +442,7 @@ fn with_rank_and_score_swapped(text: [u8]) -> Text {
 
 test "swapped RANK and SCORE columns are warned of, and their table is still traced"
     with scenarios {
-  swapped = with_rank_and_score_swapped(rankings)
+  swapped = with_rank_and_score_swapped(example_rankings)
   warnings =
     rising_warning("bm25", 8, 8) + rising_warning("fusion", 7, 7) + rising_warning("votes", 8, 8)
   with_example(() => {
@@ -429,7 +451,7 @@ test "swapped RANK and SCORE columns are warned of, and their table is still tra
     expect scored.exit_code == 0 and plain_lines(scored.stdout).has("bm25 0.556")
     expect scored.stderr == warnings
 
-    write_file("table", Lab.old_table(swapped, answers.utf8_lossy()))
+    write_file("table", Lab.old_table(swapped, example_answers.utf8_lossy()))
     explained = run_command("explain rankings answers table")
     expect explained.exit_code == 0 and explained.stderr == warnings
     expect plain_lines(explained.stdout)
@@ -438,19 +460,19 @@ test "swapped RANK and SCORE columns are warned of, and their table is still tra
 }
 
 // Runs `score` for MRR on files with these contents.
-fn score_mrr(ranked: Str, judged: Str, switches: Str = "") -> CommandResult {
-  score_files(ranked, judged, "-m MRR {switches}")
+fn score_mrr(rankings: Str, answers: Str, switches: Str = "") -> CommandResult {
+  score_files(rankings, answers, "-m MRR {switches}")
 }
 
 test "one query is enough for a warning that scores rise" with scenarios {
-  with_example(() => {
+  on_empty_disk(() => {
     expect score_mrr("q1 Q0 d1 9.5 1 m\nq1 Q0 d2 7.25 2 m\nq1 Q0 d3 4.0 3 m\n", "q1 0 d1 1\n")
       == CommandResult { stdout: "method  MRR\nm       0.333\n", stderr: rising_warning("m", 1, 1) }
   })
 }
 
 test "explain warns of scores that are distances" with scenarios {
-  with_example(() => {
+  on_empty_disk(() => {
     write_file(
       "r",
       "q1 Q0 d1 1 9 bm25\nq1 Q0 d2 2 8 bm25\nq1 Q0 d1 1 0.1 dense\nq1 Q0 d2 2 0.4 dense\n",
@@ -480,15 +502,15 @@ test "explain warns of scores that are distances" with scenarios {
 }
 
 test "scores that rise in just half of the queries aren't warned of" with scenarios {
-  ranked = "q1 Q0 d1 1 1 m\nq1 Q0 d2 2 2 m\nq2 Q0 d1 1 2 m\nq2 Q0 d2 2 1 m\n"
-  with_example(() => {
-    expect score_mrr(ranked, "q1 0 d1 1\nq2 0 d1 1\n")
+  rankings = "q1 Q0 d1 1 1 m\nq1 Q0 d2 2 2 m\nq2 Q0 d1 1 2 m\nq2 Q0 d2 2 1 m\n"
+  on_empty_disk(() => {
+    expect score_mrr(rankings, "q1 0 d1 1\nq2 0 d1 1\n")
       == CommandResult { stdout: "method  MRR\nm       0.750\n" }
   })
 }
 
 test "only a query with two different scores counts, wherever its lines are" with scenarios {
-  ranked = """
+  rankings = """
     q1 Q0 d1 1 1 m
     q2 Q0 d1 1 -2 m
     q1 Q0 d2 2 2 m
@@ -501,14 +523,14 @@ test "only a query with two different scores counts, wherever its lines are" wit
     q5 Q0 d1 1 7 m
 
     """
-  with_example(() => {
-    expect score_mrr(ranked, "q1 0 d1 1\nq2 0 d1 1\nq3 0 d1 1\nq4 0 d1 1\nq5 0 d1 1\n")
+  on_empty_disk(() => {
+    expect score_mrr(rankings, "q1 0 d1 1\nq2 0 d1 1\nq3 0 d1 1\nq4 0 d1 1\nq5 0 d1 1\n")
       == CommandResult { stdout: "method  MRR\nm       0.717\n", stderr: rising_warning("m", 2, 3) }
   })
 }
 
 test "a repeated document's lower score stops a query from rising" with scenarios {
-  with_example(() => {
+  on_empty_disk(() => {
     expect score_mrr("q1 Q0 d1 1 1 m\nq1 Q0 d2 2 2 m\nq1 Q0 d1 3 0 m\n", "q1 0 d1 1\n")
       == CommandResult { stdout: "method  MRR\nm       0.500\n" }
   })
@@ -516,7 +538,7 @@ test "a repeated document's lower score stops a query from rising" with scenario
 
 test "scores that are the same float neither rise nor fall" with scenarios {
   (low, high) = each(("1e999", "2e999"), ("1e-400", "2e-400"), ("-0.0", "0"))
-  with_example(() => {
+  on_empty_disk(() => {
     expect score_mrr("q Q0 a 1 {low} m\nq Q0 b 2 {high} m\n", "q 0 a 1\n")
       == CommandResult { stdout: "method  MRR\nm       0.750\n", stderr: tied_warning("m") }
     expect score_mrr("q Q0 c 1 -1 m\nq Q0 b 2 {high} m\nq Q0 a 3 {low} m\n", "q 0 a 1\n")
@@ -525,7 +547,7 @@ test "scores that are the same float neither rise nor fall" with scenarios {
 }
 
 test "a run whose order is only in RANK is warned of" with scenarios {
-  with_example(() => {
+  on_empty_disk(() => {
     expect score_mrr("q1 Q0 d1 1 0 m\nq1 Q0 d2 2 0 m\n", "q1 0 d1 1\n")
       == CommandResult { stdout: "method  MRR\nm       0.750\n", stderr: tied_warning("m") }
   })
@@ -533,9 +555,9 @@ test "a run whose order is only in RANK is warned of" with scenarios {
 
 test "different scores in other queries, or in one that's left out, don't silence that warning"
     with scenarios {
-  ranked = "q1 Q0 d1 1 1 m\nq1 Q0 d2 2 1.0 m\nq2 Q0 d1 1 7 m\nq9 Q0 d1 1 2 m\nq9 Q0 d2 2 1 m\n"
-  with_example(() => {
-    expect explain_files(ranked, "q1 0 d1 1\nq2 0 d1 1\n", "method MRR\nm 0.875\n", "--brief")
+  rankings = "q1 Q0 d1 1 1 m\nq1 Q0 d2 2 1.0 m\nq2 Q0 d1 1 7 m\nq9 Q0 d1 1 2 m\nq9 Q0 d2 2 1 m\n"
+  on_empty_disk(() => {
+    expect explain_files(rankings, "q1 0 d1 1\nq2 0 d1 1\n", "method MRR\nm 0.875\n", "--brief")
       == CommandResult {
         stdout: """
           Reproduced. Every printed digit is matched by 24 of 120 combinations:
@@ -561,15 +583,15 @@ test "different scores in other queries, or in one that's left out, don't silenc
 }
 
 test "one query with two different scores silences it, even for one document" with scenarios {
-  ranked = "q1 Q0 d1 1 0 m\nq1 Q0 d2 2 0 m\nq2 Q0 d1 1 2 m\nq2 Q0 {each("d1", "d2")} 2 1 m\n"
-  with_example(() => {
-    expect score_mrr(ranked, "q1 0 d1 1\nq2 0 d1 1\n")
+  rankings = "q1 Q0 d1 1 0 m\nq1 Q0 d2 2 0 m\nq2 Q0 d1 1 2 m\nq2 Q0 {each("d1", "d2")} 2 1 m\n"
+  on_empty_disk(() => {
+    expect score_mrr(rankings, "q1 0 d1 1\nq2 0 d1 1\n")
       == CommandResult { stdout: "method  MRR\nm       0.875\n" }
   })
 }
 
 test "copies of one document don't need an order" with scenarios {
-  with_example(() => {
+  on_empty_disk(() => {
     expect score_mrr("q1 Q0 d1 1 0 m\nq1 Q0 d1 2 0 m\nq2 Q0 d2 1 0 m\n", "q1 0 d1 1\nq2 0 d2 1\n")
       == CommandResult { stdout: "method  MRR\nm       1.000\n" }
   })
@@ -585,7 +607,7 @@ test "both commands warn as the plain model does, and print what they otherwise 
   if rng.below(3) == 0 { drawn.leave_out_a_query(edit rng) }
   chosen = every_combination()[rng.below(120)]
   methods = drawn.methods()
-  with_example(() => {
+  on_empty_disk(() => {
     write_study(drawn)
     scored = run_command("score rankings answers -m MAP --places 2 {switches_for(chosen)}")
     expect scored.stderr == expected_warnings(drawn)
@@ -606,7 +628,7 @@ test "both commands warn as the plain model does, and print what they otherwise 
 test "answers that spell their ids differently are warned of" with scenarios {
   warnings = unlisted_warning("bm25") + unlisted_warning("fusion") + unlisted_warning("votes")
   with_example(() => {
-    write_file("answers", answers.replace("d", "D"))
+    write_file("answers", example_answers.replace("d", "D"))
     expect run_command("score rankings answers -m MRR") == CommandResult {
       stdout: "method  MRR\nbm25    0.000\nfusion  0.000\nvotes   0.000\n",
       stderr: warnings,
@@ -618,9 +640,9 @@ test "answers that spell their ids differently are warned of" with scenarios {
 }
 
 test "a document that's only listed for another query doesn't meet the answers" with scenarios {
-  ranked = "q1 Q0 d1 1 2 new\nq2 Q0 d2 1 2 new\nq1 Q0 D1 1 2 old\nq1 Q0 d2 2 1 old\n"
-  with_example(() => {
-    expect score_mrr(ranked, "q1 0 d1 1\nq2 0 d2 1\n") == CommandResult {
+  rankings = "q1 Q0 d1 1 2 new\nq2 Q0 d2 1 2 new\nq1 Q0 D1 1 2 old\nq1 Q0 d2 2 1 old\n"
+  on_empty_disk(() => {
+    expect score_mrr(rankings, "q1 0 d1 1\nq2 0 d2 1\n") == CommandResult {
       stdout: "method  MRR\nnew     1.000\nold     0.000\n",
       stderr: unlisted_warning("old"),
     }
@@ -628,14 +650,14 @@ test "a document that's only listed for another query doesn't meet the answers" 
 }
 
 test "a result that's listed as wrong does meet the answers" with scenarios {
-  with_example(() => {
+  on_empty_disk(() => {
     expect score_mrr("q1 Q0 d2 1 2 m\nq1 Q0 d3 2 1 m\n", "q1 0 d1 1\nq1 0 d2 {each(0, -1)}\n")
       == CommandResult { stdout: "method  MRR\nm       0.000\n" }
   })
 }
 
 test "a method whose queries the answers never mention is warned of" with scenarios {
-  with_example(() => {
+  on_empty_disk(() => {
     expect score_mrr("1 Q0 d1 1 2 m\n", "q1 0 d1 1\n", "--empty skip-no-results") == CommandResult {
       stdout: "method  MRR\nm       -\n",
       stderr: "rescore: left out 1 query that the answers don't mention, starting with 1\n"
@@ -645,7 +667,7 @@ test "a method whose queries the answers never mention is warned of" with scenar
 }
 
 test "ids meet only if they're the same bytes" with scenarios {
-  with_example(() => {
+  on_empty_disk(() => {
     expect score_mrr("q Q0 \u{e9} 1 1 m\n", "q 0 e\u{301} 1\n")
       == CommandResult { stdout: "method  MRR\nm       0.000\n", stderr: unlisted_warning("m") }
   })
@@ -655,7 +677,7 @@ test "ids meet only if they're the same bytes" with scenarios {
 const doubtful_rankings = "q Q0 x 1 1 n\nq Q0 y 2 2 n\nq Q0 x 1 1 m\nq Q0 y 2 2 m\nz Q0 a 1 1 m\n"
 
 test "the warnings follow the one on left-out queries, a method at a time" with scenarios {
-  with_example(() => {
+  on_empty_disk(() => {
     expect score_mrr(doubtful_rankings, "q 0 a 1\n").stderr
       == "rescore: left out 1 query that the answers don't mention, starting with z\n"
         + rising_warning("m", 1, 1)
@@ -666,7 +688,7 @@ test "the warnings follow the one on left-out queries, a method at a time" with 
 }
 
 test "refused rankings or answers get no warning" with scenarios {
-  with_example(() => {
+  on_empty_disk(() => {
     expect score_mrr(doubtful_rankings + "q Q0 a 1 nan o\n", "q 0 a 1\n")
       == refused("rankings: o's score for a in q isn't a number")
     expect score_mrr(doubtful_rankings, "q 0 a 1\nq 0 a 0\n")
@@ -708,33 +730,20 @@ const paper_answers = """
 
   """
 
-fn explain_files(ranked: Str, judged: Str, reported: Str, switches: Str = "") -> CommandResult {
-  write_file("r", ranked)
-  write_file("a", judged)
-  write_file("t", reported)
-  run_command("explain r a t {switches}")
-}
-
 test "the divisor is tried only if the table reports a MAP@k" with scenarios {
   (scores, count) = each(("0.517 - -", 240), ("- 0.517 -", 120), ("- - 0.567", 120))
-  with_example(() => {
+  on_empty_disk(() => {
     result = explain_files(paper_rankings, paper_answers, "method MAP@2 MAP MRR@2\nbm25 {scores}\n")
     expect result.stdout.contains(" {count} combinations")
     expect result.stdout.contains("all-correct") == (count == 240)
   })
 }
 
-fn score_files(ranked: Str, judged: Str, switches: Str) -> CommandResult {
-  write_file("r", ranked)
-  write_file("a", judged)
-  run_command("score r a {switches}")
-}
-
 const four_results = "q1 Q0 d1 1 9 m\nq1 Q0 d2 2 8 m\nq1 Q0 d3 3 7 m\nq1 Q0 d4 4 6 m\n"
 const five_grades = "q1 0 d1 -1\nq1 0 d2 1\nq1 0 d3 3\nq1 0 d4 2\nq1 0 d5 3\n"
 
 test "score takes the columns that papers print, in either case" with scenarios {
-  with_example(() => {
+  on_empty_disk(() => {
     switches = "-m NDCG@3 -m ndcg -m mrr@1 -m MAP@2 --places 20"
     expect score_files(four_results, five_grades, switches) == CommandResult {
       stdout: """
@@ -747,7 +756,7 @@ test "score takes the columns that papers print, in either case" with scenarios 
 }
 
 test "a byte-order mark doesn't hide the first answer's grade" with scenarios {
-  with_example(() => {
+  on_empty_disk(() => {
     expect score_files(four_results, "\u{feff}q1 0 d1 3\rq1 0 d2 4\r", "-m nDCG@1")
       == CommandResult { stdout: "method  nDCG@1\nm       0.750\n" }
   })
@@ -755,21 +764,21 @@ test "a byte-order mark doesn't hide the first answer's grade" with scenarios {
 
 test "grades are refused only when an nDCG is asked for" with scenarios {
   (grade, problem) = each((1, "two different grades for d1 in q1"), (101, "a grade above 100"))
-  ranked = "q1 Q0 d1 1 2 m\nq1 Q0 d2 2 1 m\n"
-  judged = "q1 0 d1 3\nq1 0 d2 0\nq1 0 d1 {grade}\n"
+  rankings = "q1 Q0 d1 1 2 m\nq1 Q0 d2 2 1 m\n"
+  answers = "q1 0 d1 3\nq1 0 d2 0\nq1 0 d1 {grade}\n"
   refusal = refused("answers, line 3: nDCG can't use {problem}")
-  with_example(() => {
-    expect score_files(ranked, judged, "-m nDCG@3") == refusal
-    expect explain_files(ranked, judged, "method MAP nDCG\nm 1.0 1.0\n") == refusal
-    expect score_files(ranked, judged, "-m MAP@3")
+  on_empty_disk(() => {
+    expect score_files(rankings, answers, "-m nDCG@3") == refusal
+    expect explain_files(rankings, answers, "method MAP nDCG\nm 1.0 1.0\n") == refusal
+    expect score_files(rankings, answers, "-m MAP@3")
       == CommandResult { stdout: "method  MAP@3\nm       1.000\n" }
-    expect explain_files(ranked, judged, "method MAP nDCG\nm 1.0 -\n").exit_code == 0
+    expect explain_files(rankings, answers, "method MAP nDCG\nm 1.0 -\n").exit_code == 0
   })
 }
 
 test "a column of dashes reports nothing" with scenarios {
   reported = "method nDCG@3 MAP@2\nbm25 - 0.517\ndense - 0.350\n"
-  with_example(() => {
+  on_empty_disk(() => {
     expect explain_files(paper_rankings, paper_answers + "q1 0 d1 1\n", reported) == CommandResult {
       stdout: """
         Reproduced. Every printed digit is matched by 2 of 240 combinations:
@@ -796,7 +805,7 @@ test "a column of dashes reports nothing" with scenarios {
 
 test "each new switch changes only its own metrics" with scenarios {
   switches = "-m nDCG@3 -m MAP@2 -m MAP@10 -m MAP -m R@2 --gain exponential --ideal retrieved --divisor capped"
-  with_example(() => {
+  on_empty_disk(() => {
     expect score_files(four_results, five_grades, switches) == CommandResult {
       stdout: """
         method  nDCG@3  MAP@2  MAP@10  MAP    R@2
@@ -808,16 +817,16 @@ test "each new switch changes only its own metrics" with scenarios {
 }
 
 test "a tie that straddles the cutoff gets the mean of its orders" with scenarios {
-  ranked = "q1 Q0 d1 1 9 m\nq1 Q0 d2 2 5 m\nq1 Q0 d3 3 5 m\nq1 Q0 d4 4 5 m\n"
-  with_example(() => {
-    expect score_files(ranked, "q1 0 d2 1\nq1 0 d4 3\n", "-m nDCG@2 -m MRR@2 -m MAP@3 --places 4")
+  rankings = "q1 Q0 d1 1 9 m\nq1 Q0 d2 2 5 m\nq1 Q0 d3 3 5 m\nq1 Q0 d4 4 5 m\n"
+  on_empty_disk(() => {
+    expect score_files(rankings, "q1 0 d2 1\nq1 0 d4 3\n", "-m nDCG@2 -m MRR@2 -m MAP@3 --places 4")
       == CommandResult { stdout: "method  nDCG@2  MRR@2   MAP@3\nm       0.2317  0.3333  0.3333\n" }
   })
 }
 
 test "a retrieved ideal has every copy that's kept, and pools with the other queries'"
     with scenarios {
-  ranked = """
+  rankings = """
     q1 Q0 d1 1 5 m
     q1 Q0 d2 2 5 m
     q1 Q0 d2 3 4 m
@@ -826,28 +835,28 @@ test "a retrieved ideal has every copy that's kept, and pools with the other que
     q3 Q0 d9 1 1 m
 
     """
-  judged = "q1 0 d1 1\nq1 0 d2 2\nq1 0 d3 3\nq2 0 d2 1\nq3 0 d1 2\n"
+  answers = "q1 0 d1 1\nq1 0 d2 2\nq1 0 d3 3\nq2 0 d2 1\nq3 0 d1 2\n"
   switches = "--ties best-case --duplicates keep-all --averaging pooled --ideal retrieved"
-  with_example(() => {
-    expect score_files(ranked, judged, "-m nDCG@3 {switches} --places 4")
+  on_empty_disk(() => {
+    expect score_files(rankings, answers, "-m nDCG@3 {switches} --places 4")
       == CommandResult { stdout: "method  nDCG@3\nm       0.8950\n" }
   })
 }
 
 // Three queries score exactly a third, and the fourth retrieves nothing correct but isn't skipped.
 test "an nDCG that's truly 0.25 is exactly halfway" with scenarios {
-  var ranked = ""
+  var rankings = ""
   for query in 1..=3 {
-    for rank in 1..=7 { ranked.add("q{query} Q0 d{rank} {rank} {8 - rank} deep\n") }
+    for rank in 1..=7 { rankings.add("q{query} Q0 d{rank} {rank} {8 - rank} deep\n") }
   }
 
-  ranked.add("q4 Q0 d1 1 1 deep\n")
-  judged = "q1 0 d7 2\nq2 0 d7 1\nq3 0 d7 3\nq4 0 d7 1\n"
+  rankings.add("q4 Q0 d1 1 1 deep\n")
+  answers = "q1 0 d7 2\nq2 0 d7 1\nq3 0 d7 3\nq4 0 d7 1\n"
   switches = "-m nDCG@10 --empty skip-no-answers --ideal retrieved --places 1"
-  with_example(() => {
-    expect score_files(ranked, judged, switches)
+  on_empty_disk(() => {
+    expect score_files(rankings, answers, switches)
       == CommandResult { stdout: "method  nDCG@10\ndeep    0.3\n" }
-    result = explain_files(ranked, judged, "method nDCG@10\ndeep {each("0.2", "0.3")}\n")
+    result = explain_files(rankings, answers, "method nDCG@10\ndeep {each("0.2", "0.3")}\n")
     expect plain_lines(result.stdout)[2]
       == "average zero keep-best per-query linear judged exactly halfway: deep nDCG@10"
   })
@@ -855,7 +864,7 @@ test "an nDCG that's truly 0.25 is exactly halfway" with scenarios {
 
 test "explain traces an nDCG to its gain, and blames that for the winner" with scenarios {
   reported = "method  nDCG@3  MRR@2\nbm25    0.460   0.567\ndense   0.476   0.500\n"
-  with_example(() => {
+  on_empty_disk(() => {
     expect explain_files(paper_rankings, paper_answers, reported) == CommandResult {
       stdout: """
         Reproduced. Every printed digit is matched by 2 of 720 combinations:
@@ -894,7 +903,7 @@ const whole_answers = "q1 0 d1 1\nq2 0 d1 1\nq3 0 d1 3\nq3 0 d2 1\nq4 0 d1 0\n"
 test "queries that a method didn't rank are in its pool" with scenarios {
   switches = "-m nDCG@10 -m MAP@1 -m MRR --empty skip-no-answers --averaging pooled "
     + "--gain exponential --divisor capped"
-  with_example(() => {
+  on_empty_disk(() => {
     expect score_files(partial_rankings, whole_answers, switches) == CommandResult {
       stdout: """
         method  nDCG@10  MAP@1  MRR
@@ -908,7 +917,7 @@ test "queries that a method didn't rank are in its pool" with scenarios {
 
 test "explain counts those queries too" with scenarios {
   reported = "method MRR MAP\nx 0.333 0.250\ny 0.167 0.125\n"
-  with_example(() => {
+  on_empty_disk(() => {
     expect explain_files(partial_rankings, whole_answers, reported, "--brief") == CommandResult {
       stdout: """
         Reproduced. Every printed digit is matched by 15 of 120 combinations:
@@ -940,7 +949,7 @@ test "only an nDCG is refused for more than 20 digits after the point" with scen
   unit = each("", "%")
   most = "0.{"5".repeat(20)}"
   problem = "{name} can't have more than 20 digits after the point"
-  with_example(() => {
+  on_empty_disk(() => {
     expect score_files(four_results, five_grades, "-m MAP -m {name} --places 21")
       == refused(problem)
     expect score_files(four_results, five_grades, "-m MAP@3 -m MRR@3 --places 21").exit_code == 0
@@ -959,7 +968,7 @@ const two_results = "q1 Q0 d1 1 9 m\nq1 Q0 d2 2 8 m\n"
 
 test "--brief folds the matches, and still counts combinations" with scenarios {
   reported = "method MRR MAP\nm 0.750 0.528\n"
-  with_example(() => {
+  on_empty_disk(() => {
     expect explain_files(tied_rankings, tied_answers, reported, "--brief") == CommandResult {
       stdout: """
         Reproduced. Every printed digit is matched by 24 of 120 combinations:
@@ -986,7 +995,7 @@ test "--brief folds the matches, and still counts combinations" with scenarios {
 
 test "a switch that doesn't matter says any" with scenarios {
   reported = "method MRR nDCG\nm 0.50 0.63\n"
-  with_example(() => {
+  on_empty_disk(() => {
     expect explain_files(two_results, "q1 0 d2 1\n", reported, "--brief") == CommandResult {
       stdout: """
         Reproduced. Every printed digit is matched by 720 of 720 combinations:
@@ -1013,7 +1022,7 @@ test "a switch that doesn't matter says any" with scenarios {
 
 test "a folded cell's values are in README.md's order" with scenarios {
   reported = "method  nDCG@3  MAP@2\nm       0.535   0.375\n"
-  with_example(() => {
+  on_empty_disk(() => {
     expect explain_files(tied_rankings, tied_answers, reported, "--brief") == CommandResult {
       stdout: """
         Reproduced. Every printed digit is matched by 24 of 1440 combinations:
@@ -1039,10 +1048,10 @@ test "a folded cell's values are in README.md's order" with scenarios {
 }
 
 test "matches that rest on an exact half are folded apart from the others" with scenarios {
-  ranked = "q1 Q0 d1 1 9 m\nq1 Q0 d2 2 8 m\nq1 Q0 d3 3 5 m\nq1 Q0 d4 4 5 m\n"
+  rankings = "q1 Q0 d1 1 9 m\nq1 Q0 d2 2 8 m\nq1 Q0 d3 3 5 m\nq1 Q0 d4 4 5 m\n"
   reported = "method MRR\nm 0.3\n"
-  with_example(() => {
-    expect explain_files(ranked, "q1 0 d4 1\n", reported, "--brief") == CommandResult {
+  on_empty_disk(() => {
+    expect explain_files(rankings, "q1 0 d4 1\n", reported, "--brief") == CommandResult {
       stdout: """
         Reproduced. Every printed digit is matched by 120 of 120 combinations:
 
@@ -1067,7 +1076,7 @@ test "matches that rest on an exact half are folded apart from the others" with 
 
 test "the closest combinations are folded by the scores that they miss" with scenarios {
   reported = "method MRR MAP\nm 0.750 0.900\n"
-  with_example(() => {
+  on_empty_disk(() => {
     expect explain_files(tied_rankings, tied_answers, reported, "--brief") == CommandResult {
       exit_code: 1,
       stdout: """
@@ -1097,7 +1106,7 @@ test "the closest combinations are folded by the scores that they miss" with sce
 
 test "--brief has nothing to fold if no score is matched" with scenarios {
   reported = "method MRR\nm 0.90\n"
-  with_example(() => {
+  on_empty_disk(() => {
     expect explain_files(two_results, "q1 0 d2 1\n", reported, "--brief") == CommandResult {
       exit_code: 1,
       stdout: """
@@ -1122,10 +1131,10 @@ test "--brief has nothing to fold if no score is matched" with scenarios {
 // The MRR is 0.5 if `a` loses its tie, or if only its last copy is kept. One row for all of those
 // would say `any` in every column, though 48 of the combinations give another score.
 test "--brief keeps rows apart where one would list combinations that don't belong" with scenarios {
-  ranked = "q Q0 a 1 9 m\nq Q0 b 2 9 m\nq Q0 a 3 1 m\nq Q0 a 1 1 n\n"
+  rankings = "q Q0 a 1 9 m\nq Q0 b 2 9 m\nq Q0 a 3 1 m\nq Q0 a 1 1 n\n"
   (score, note) = each(("1.00", ""), ("0.90", " n MRR is 1.00, not 0.90"))
-  with_example(() => {
-    result = explain_files(ranked, "q 0 a 1\n", "method MRR\nm 0.50\nn {score}\n", "--brief")
+  on_empty_disk(() => {
+    result = explain_files(rankings, "q 0 a 1\n", "method MRR\nm 0.50\nn {score}\n", "--brief")
     expect plain_lines(result.stdout.split_text("\n\n").list()[1]) == [
       "ties empty duplicates averaging",
       "average/file-order/best-case any keep-last any{note}",
@@ -1135,7 +1144,7 @@ test "--brief keeps rows apart where one would list combinations that don't belo
 }
 
 test "score refuses --brief" with scenarios {
-  with_example(() => {
+  on_empty_disk(() => {
     expect score_files(two_results, "q1 0 d2 1\n", "--brief")
       == refused("unknown option --brief (see --help)")
   })
@@ -1153,7 +1162,7 @@ test "a winner that only rounding changes is marked, and its quirks are still li
 }
 
 test "so is a tie that only rounding makes" with scenarios {
-  ranked = """
+  rankings = """
     q1 Q0 d2 1 9 x
     q1 Q0 d1 2 8 x
     q2 Q0 d2 1 9 x
@@ -1167,8 +1176,13 @@ test "so is a tie that only rounding makes" with scenarios {
     q2 Q0 d1 4 6 y
 
     """
-  with_example(() => {
-    expect explain_files(ranked, "q1 0 d1 1\nq2 0 d1 1\n", "method MRR\nx 0.4\ny 0.4\n", "--brief")
+  on_empty_disk(() => {
+    expect explain_files(
+      rankings,
+      "q1 0 d1 1\nq2 0 d1 1\n",
+      "method MRR\nx 0.4\ny 0.4\n",
+      "--brief",
+    )
       == CommandResult {
         stdout: """
           Reproduced. Every printed digit is matched by 120 of 120 combinations:
@@ -1194,10 +1208,10 @@ test "so is a tie that only rounding makes" with scenarios {
 
 // The exact scores are 0.25 and 0.2.
 test "an exact half counts as reproduced for that mark" with scenarios {
-  ranked = four_results + four_results.replace(" m", " n") + "q1 Q0 d5 5 10 n\n"
-  with_example(() => {
+  rankings = four_results + four_results.replace(" m", " n") + "q1 Q0 d5 5 10 n\n"
+  on_empty_disk(() => {
     for (score, note) in [("0.2", " (rounding only)"), ("0.20", "")] {
-      result = explain_files(ranked, "q1 0 d4 1\n", "method MRR\nm {score}\nn 0.2\n")
+      result = explain_files(rankings, "q1 0 d4 1\n", "method MRR\nm {score}\nn 0.2\n")
       expect plain_lines(result.stdout).has("MRR m = n m the tie differs{note}")
     }
   })
@@ -1205,7 +1219,7 @@ test "an exact half counts as reproduced for that mark" with scenarios {
 
 test "that mark goes by the metric's own scores, whatever the rest of the table does"
     with scenarios {
-  ranked = """
+  rankings = """
     q1 Q0 d1 1 9 x
     q2 Q0 d2 1 9 x
     q2 Q0 d3 2 8 x
@@ -1217,10 +1231,10 @@ test "that mark goes by the metric's own scores, whatever the rest of the table 
     q2 Q0 d1 4 6 y
 
     """
-  judged = "q1 0 d1 1\nq2 0 d1 1\nq3 0 d1 1\n"
+  answers = "q1 0 d1 1\nq2 0 d1 1\nq3 0 d1 1\n"
   reported = "method MRR P@3\nx 0.4 0.10\ny 0.417 0.11\n"
-  with_example(() => {
-    expect explain_files(ranked, judged, reported, "--brief") == CommandResult {
+  on_empty_disk(() => {
+    expect explain_files(rankings, answers, reported, "--brief") == CommandResult {
       exit_code: 1,
       stdout: """
         Not reproduced. None of the 120 combinations matches every printed digit.
@@ -1250,7 +1264,7 @@ test "that mark goes by the metric's own scores, whatever the rest of the table 
 
 test "percentages without their sign get a hint" with scenarios {
   reported = "method P@1 P@2 MRR\nm 100% 50.0 100.0\n"
-  with_example(() => {
+  on_empty_disk(() => {
     expect explain_files(two_results, "q1 0 d1 1\n", reported, "--brief") == CommandResult {
       exit_code: 1,
       stdout: """
@@ -1281,9 +1295,9 @@ test "percentages without their sign get a hint" with scenarios {
 }
 
 test "a score above 1 gets no hint if the table is reproduced" with scenarios {
-  ranked = "q1 Q0 d1 1 9 m\nq1 Q0 d1 2 8 m\n"
-  with_example(() => {
-    expect explain_files(ranked, "q1 0 d1 1\n", "method R@2\nm 2.00\n", "--brief")
+  rankings = "q1 Q0 d1 1 9 m\nq1 Q0 d1 2 8 m\n"
+  on_empty_disk(() => {
+    expect explain_files(rankings, "q1 0 d1 1\n", "method R@2\nm 2.00\n", "--brief")
       == CommandResult {
         stdout: """
           Reproduced. Every printed digit is matched by 40 of 120 combinations:
@@ -1327,7 +1341,7 @@ test "the hint names the first score above 1, after every other warning" (
   [a, b, c, d] = scores
   reported = "method map p@5 MRR\nn {a.word} {b.word} -\nm {c.word} {d.word} 0.9\n"
   mark = if has_mark { "\u{feff}" } else { "" }
-  with_example(() => {
+  on_empty_disk(() => {
     usual = explain_files(doubtful_rankings, "{mark}q 0 a 1\n", "method MRR\nm 0.9\n").stderr
     expect usual.contains("byte-order mark") == has_mark
 
