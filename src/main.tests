@@ -13,6 +13,10 @@ pub const example_rankings: [u8] = embed "../example/rankings.txt"
 pub const example_answers: [u8] = embed "../example/answers.txt"
 pub const example_table: [u8] = embed "../example/published.txt"
 
+// One query, whose results are d1, d2 and so on, best first.
+pub const two_results = "q1 Q0 d1 1 9 m\nq1 Q0 d2 2 8 m\n"
+pub const four_results = "q1 Q0 d1 1 9 m\nq1 Q0 d2 2 8 m\nq1 Q0 d3 3 7 m\nq1 Q0 d4 4 6 m\n"
+
 pub fn on_empty_disk(scene: fn()) { scenarios.run(main, autostart: false, scene) }
 
 // The disk begins with the files rankings, answers and table, from example/.
@@ -86,29 +90,6 @@ pub fn check_brief(full: CommandResult) {
   expect CommandResult { ..brief, stdout: paragraphs.join("\n\n") } == full
 }
 
-test "score uses the corrected conventions unless it's told otherwise" with scenarios {
-  with_example(() => {
-    expect run_command("score rankings answers") == CommandResult {
-      stdout: """
-        method  P@5    R@5    MRR    MAP
-        bm25    0.475  0.640  0.750  0.531
-        fusion  0.425  0.563  0.692  0.467
-        votes   0.433  0.539  0.782  0.447
-
-        """,
-    }
-
-    switches = "--ties best-case --empty skip-no-results --duplicates keep-all --averaging pooled"
-    expect run_command("score rankings answers -m map -m P@5 --places 2 {switches}").stdout == """
-      method  MAP   P@5
-      bm25    0.51  0.48
-      fusion  0.57  0.51
-      votes   0.55  0.48
-
-      """
-  })
-}
-
 test "a query that wasn't judged is left out, with a warning" with scenarios {
   with_example(() => {
     write_file("few", "\u{feff}q1 Q0 d02 1 1 m\nq99 Q0 d02 1 1 m\n")
@@ -126,47 +107,6 @@ test "the warning counts each query that was left out once" with scenarios {
       == "rescore: left out 2 queries that the answers don't mention, starting with q98\n"
         + unlisted_warning("m")
         + unlisted_warning("n")
-  })
-}
-
-test "a score with nothing to divide by prints as a dash" with scenarios {
-  on_empty_disk(() => {
-    write_file("few", "q Q0 a 1 1 m\n")
-    write_file("wrong", "q 0 a 0\n")
-    expect run_command("score few wrong -m MAP -m MRR --averaging pooled")
-      == CommandResult { stdout: "method  MAP  MRR\nm       -    0.000\n" }
-  })
-}
-
-test "lost output isn't taken for success, or for a table that isn't reproduced" with scenarios {
-  with_example(() => {
-    command = each("score rankings answers", "explain rankings answers table")
-    process = scenarios.start_command(command, has_piped_output: true)
-    process.close_output()
-    expect process.wait_for_exit(60s) == 3
-  })
-}
-
-test "score refuses bad input" with scenarios {
-  with_example(() => {
-    expect run_command("score x answers") == refused(`"x": no such file or folder`)
-    expect run_command("score rankings answers -m F1")
-      == refused("F1 isn't P@k, R@k, MRR, MRR@k, MAP, MAP@k, nDCG or nDCG@k")
-    expect run_command("score answers rankings")
-      == refused("answers, line 1: expected QUERY 0 DOCUMENT GRADE")
-    expect run_command("score rankings answers --ties random").exit_code == 2
-  })
-}
-
-test "a byte-order mark where two files were joined is refused" with scenarios {
-  with_example(() => {
-    write_file("joined", "\u{feff}q1 0 d02 1\n\u{feff}q1 0 d14 1\n")
-    expect run_command(each("score rankings joined", "explain rankings joined table"))
-      == refused("answers, line 2: there's a byte-order mark, perhaps where two files were joined")
-
-    write_file("joined", "\u{feff}\u{feff}q1 Q0 d02 1 1 m\n")
-    expect run_command("score joined answers")
-      == refused("rankings, line 1: there's a byte-order mark, perhaps where two files were joined")
   })
 }
 
@@ -242,46 +182,6 @@ test "a table of percentages is traced, and corrected in percentages" with scena
   })
 }
 
-test "a file's own byte-order mark is ignored, and is named if the old module tripped on it"
-    with scenarios {
-  (name, contents) = each(("rankings", example_rankings), ("answers", example_answers))
-  with_example(() => {
-    unmarked = run_command("explain rankings answers table")
-    write_file(name, concat(["\u{feff}", contents]))
-    write_file("table", concat(["\u{feff}\n", example_table]))
-    expect run_command("explain rankings answers table") == unmarked
-
-    [rankings, answers] = ["rankings", "answers"].filter_map(file => scenarios.read_file(file))
-      else panic("both files exist")
-    write_file("table", Lab.old_table(rankings, answers))
-    result = run_command("explain rankings answers table")
-    expect result.exit_code == 1
-    expect result.stderr
-      == "rescore: the {name} begin with a byte-order mark, "
-        + "which the old module reads as part of a query's id\n"
-    check_brief(result)
-  })
-}
-
-test "lines may end in a lone CR, as they may for the old module" with scenarios {
-  (name, contents) =
-    each(("rankings", example_rankings), ("answers", example_answers), ("table", example_table))
-  with_example(() => {
-    usual = run_command("explain rankings answers table")
-    write_file(name, contents.replace("\n", "\r"))
-    expect run_command("explain rankings answers table") == usual
-  })
-}
-
-test "each kind of line ending counts as one line in a message" with scenarios {
-  end = each("\n", "\r\n", "\r")
-  with_example(() => {
-    write_file("bad", "q 0 a 1{end}{end}q 0 b{end}")
-    expect run_command("score rankings bad")
-      == refused("answers, line 3: expected QUERY 0 DOCUMENT GRADE")
-  })
-}
-
 test "explain reads what score prints" with scenarios {
   with_example(() => {
     write_file("scored", run_command("score rankings answers --ties document-id").stdout)
@@ -320,44 +220,6 @@ test "the old module's table of several methods is traced to its shortcuts" (see
     expect result.exit_code == 0 and result.stderr == expected_warnings(drawn)
     expect plain_lines(result.stdout)
       .any(line => line.starts_with("best-case skip-no-results keep-all pooled"))
-  })
-}
-
-test "score prints the plain model's scores under any switches" (seed: u64) with scenarios {
-  var rng = random.new(seed)
-  drawn = Study.draw(edit rng, 7)
-  chosen = every_combination()[rng.below(120)]
-  on_empty_disk(() => {
-    write_study(drawn)
-    result = run_command("score rankings answers -m MAP --places 2 {switches_for(chosen)}")
-    expect plain_lines(result.stdout) == expected_scores(drawn.methods(), chosen)
-  })
-}
-
-// All that the two commands print under the corrected conventions, to so many places. The matches
-// and their quirks may depend on the saved order, and nothing matches this table.
-fn corrected_output(drawn: Study, metrics: Str, places: Int) -> Text {
-  write_study(drawn)
-  scores = " 99.{"0".repeat(places)}".repeat(metrics.words().count())
-  write_file("table", "method {metrics}\n" + drawn.names.map(name => "{name}{scores}\n").join(""))
-  scored = run_command("score rankings answers --places {places} -m {metrics.replace(" ", " -m ")}")
-  explained = run_command("explain rankings answers table")
-  expect scored.exit_code == 0 and explained.exit_code == 1
-  expect explained.stdout.contains("The winning method:")
-  scored.stdout + explained.stdout
-}
-
-test "shuffling the files' lines changes no corrected score or winner" (seed: u64) with scenarios {
-  set_time_limit(120s)
-  var rng = random.new(seed)
-  drawn = Study.draw(edit rng, 40)
-  var shuffled = copy drawn
-  rng.shuffle(edit shuffled.saved)
-  rng.shuffle(edit shuffled.judgments)
-  on_empty_disk(() => {
-    for (metrics, places) in [("P@1 P@5 R@5 R@10 MRR MAP", 30), ("nDCG@3 nDCG MRR@2 MAP@5", 20)] {
-      expect corrected_output(shuffled, metrics, places) == corrected_output(drawn, metrics, places)
-    }
   })
 }
 
@@ -739,7 +601,6 @@ test "the divisor is tried only if the table reports a MAP@k" with scenarios {
   })
 }
 
-const four_results = "q1 Q0 d1 1 9 m\nq1 Q0 d2 2 8 m\nq1 Q0 d3 3 7 m\nq1 Q0 d4 4 6 m\n"
 const five_grades = "q1 0 d1 -1\nq1 0 d2 1\nq1 0 d3 3\nq1 0 d4 2\nq1 0 d5 3\n"
 
 test "score takes the columns that papers print, in either case" with scenarios {
@@ -752,13 +613,6 @@ test "score takes the columns that papers print, in either case" with scenarios 
 
         """,
     }
-  })
-}
-
-test "a byte-order mark doesn't hide the first answer's grade" with scenarios {
-  on_empty_disk(() => {
-    expect score_files(four_results, "\u{feff}q1 0 d1 3\rq1 0 d2 4\r", "-m nDCG@1")
-      == CommandResult { stdout: "method  nDCG@1\nm       0.750\n" }
   })
 }
 
@@ -964,7 +818,6 @@ const tied_rankings =
   "q1 Q0 d1 1 9 m\nq1 Q0 d2 2 9 m\nq1 Q0 d3 3 7 m\nq2 Q0 d1 1 5 m\nq2 Q0 d2 2 4 m\n"
 
 const tied_answers = "q1 0 d2 1\nq1 0 d3 3\nq1 0 d4 2\nq2 0 d2 1\n"
-const two_results = "q1 Q0 d1 1 9 m\nq1 Q0 d2 2 8 m\n"
 
 test "--brief folds the matches, and still counts combinations" with scenarios {
   reported = "method MRR MAP\nm 0.750 0.528\n"
