@@ -17,6 +17,11 @@ pub fn unlisted_warning(method: Str) -> Text {
     + "the two files may spell their ids differently\n"
 }
 
+pub fn mark_warning(file: Str) -> Text {
+  "rescore: the {file} begin with a byte-order mark, "
+    + "which the old module reads as part of a query's id\n"
+}
+
 pub fn percent_warning(method: Str, metric: Str, score: Str) -> Text {
   "rescore: {method}'s {metric} is {score}, which is above 1; "
     + "if the table is in percentages, end each score with %\n"

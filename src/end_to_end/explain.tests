@@ -4,7 +4,8 @@ import server/scenarios { CommandResult, run_command, write_file }
 import ../helpers { PlainMethod, combinations_for }
 import ../lab { Lab }
 import ../main {
-  check_brief, example_table, on_empty_disk, plain_lines, refused, with_example, write_study,
+  check_brief, example_table, explain_files, on_empty_disk, plain_lines, refused, with_example,
+  write_study,
 }
 import ../metric { Metric }
 import ../model { model_score }
@@ -108,6 +109,16 @@ test "explain refuses a bad table" with scenarios {
     write_file("other", "method MAP\nbert 0.5\n")
     expect run_command("explain rankings answers other")
       == refused("table, line 2: the rankings have no method named bert")
+  })
+}
+
+test "a table must spell a method in the same case as the rankings" with scenarios {
+  rankings = "q1 Q0 d1 1 9 m\n"
+  answers = "q1 0 d1 1\n"
+  reported = "method MRR\nm 1.0\nM 1.0\n"
+  on_empty_disk(() => {
+    expect explain_files(rankings, answers, reported)
+      == refused("table, line 3: the rankings have no method named M")
   })
 }
 

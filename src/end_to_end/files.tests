@@ -3,9 +3,10 @@ import random
 import server/scenarios { CommandResult, run_command, write_file }
 import ../lab { Lab }
 import ../main {
-  check_brief, example_answers, example_rankings, example_table, four_results, on_empty_disk,
-  refused, score_files, with_example, write_study,
+  check_brief, example_answers, example_rankings, example_table, explain_files, four_results,
+  on_empty_disk, refused, score_files, two_results, with_example, write_study,
 }
+import ../model_warnings { mark_warning }
 import ../study { Study }
 
 test "lines may end in a lone CR, as they may for the old module" with scenarios {
@@ -15,6 +16,18 @@ test "lines may end in a lone CR, as they may for the old module" with scenarios
     usual = run_command("explain rankings answers table")
     write_file(name, contents.replace("\n", "\r"))
     expect run_command("explain rankings answers table") == usual
+  })
+}
+
+test "a file may mix line endings, and have white space before them" with scenarios {
+  rankings = "q1 Q0 d1 1 9 m\u{c}\rq1 Q0 d2 2 8 m\r\nq3 Q0 d1 1 9 m\rq9 Q0 d1 1 9 m\n"
+  answers = "q1 0 d2 3\rq1 0 d3 1 \rq2 0 d1 1\rq3 0 d1 0\r"
+  switches = "-m nDCG -m R@2 --gain binary --empty skip-both"
+  on_empty_disk(() => {
+    expect score_files(rankings, answers, switches) == CommandResult {
+      stdout: "method  nDCG   R@2\nm       0.387  0.500\n",
+      stderr: "rescore: left out 1 query that the answers don't mention, starting with q9\n",
+    }
   })
 }
 
@@ -41,9 +54,7 @@ test "a file's own byte-order mark is ignored, and is named if the old module tr
     write_file("table", Lab.old_table(rankings, answers))
     result = run_command("explain rankings answers table")
     expect result.exit_code == 1
-    expect result.stderr
-      == "rescore: the {name} begin with a byte-order mark, "
-        + "which the old module reads as part of a query's id\n"
+    expect result.stderr == mark_warning(name)
     check_brief(result)
   })
 }
@@ -52,6 +63,54 @@ test "a byte-order mark doesn't hide the first answer's grade" with scenarios {
   on_empty_disk(() => {
     expect score_files(four_results, "\u{feff}q1 0 d1 3\rq1 0 d2 4\r", "-m nDCG@1")
       == CommandResult { stdout: "method  nDCG@1\nm       0.750\n" }
+  })
+}
+
+test "all three files may begin with a byte-order mark, and keep their grades" with scenarios {
+  rankings = "\u{feff}q1 Q0 d1 1 9 m\nq1 Q0 d2 2 8 m\n"
+  answers = "\u{feff}q1 0 d1 3\nq1 0 d2 4\n"
+  reported = "\u{feff}method nDCG@1 MRR\nm 0.750 0.900\n"
+  on_empty_disk(() => {
+    expect explain_files(rankings, answers, reported, "--brief") == CommandResult {
+      exit_code: 1,
+      stdout: """
+        Not reproduced. None of the 720 combinations matches every printed digit.
+        The closest match 1 of the 2 scores:
+
+        ties  empty  duplicates  averaging  gain    ideal
+        any   any    any         any        linear  any    m MRR is 1.000, not 0.900
+
+        Under the corrected conventions (average, zero, keep-best, per-query, linear, judged):
+
+        method  metric  published  corrected
+        m       nDCG@1  0.750      0.750
+        m       MRR     0.900      1.000
+
+        The winning method:
+
+        metric  published  corrected  winner
+        nDCG@1  m          m          same
+        MRR     m          m          same
+
+        """,
+      stderr: mark_warning("rankings") + mark_warning("answers"),
+    }
+  })
+}
+
+test "a byte-order mark on the rankings' second line is refused" with scenarios {
+  rankings = "\u{feff}q1 Q0 d1 1 9 m\n\u{feff}q1 Q0 d2 2 8 m\n"
+  answers = "q1 0 d1 1\n"
+  on_empty_disk(() => {
+    expect score_files(rankings, answers, "")
+      == refused("rankings, line 2: there's a byte-order mark, perhaps where two files were joined")
+  })
+}
+
+test "only one byte-order mark is ignored in a table" with scenarios {
+  on_empty_disk(() => {
+    expect explain_files(two_results, "q1 0 d1 1\n", "\u{feff}\u{feff}\nmethod MRR\nm 1\n")
+      == refused("table, line 1: expected a header like: method P@5 MAP")
   })
 }
 

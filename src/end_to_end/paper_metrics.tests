@@ -153,6 +153,41 @@ test "the divisor is tried only if the table reports a MAP@k" with scenarios {
   })
 }
 
+test "the largest cutoff isn't the same as none, so its MAP@k has the divisor tried"
+    with scenarios {
+  rankings = "q1 Q0 d1 1 9 m\nq1 Q0 d2 2 8 m\n"
+  answers = "q1 0 d2 1\nq1 0 d3 1\n"
+  reported =
+    "method MAP MAP@9223372036854775807 MRR MRR@9223372036854775807\nm 0.25 0.25 0.50 0.50\n"
+  on_empty_disk(() => {
+    expect explain_files(rankings, answers, reported, "--brief") == CommandResult {
+      stdout: """
+        Reproduced. Every printed digit is matched by 240 of 240 combinations:
+
+        ties  empty  duplicates  averaging  divisor
+        any   any    any         any        any
+
+        Under the corrected conventions (average, zero, keep-best, per-query, all-correct):
+
+        method  metric                   published  corrected
+        m       MAP                      0.25       0.25
+        m       MAP@9223372036854775807  0.25       0.25
+        m       MRR                      0.50       0.50
+        m       MRR@9223372036854775807  0.50       0.50
+
+        The winning method:
+
+        metric                   published  corrected  winner
+        MAP                      m          m          same
+        MAP@9223372036854775807  m          m          same
+        MRR                      m          m          same
+        MRR@9223372036854775807  m          m          same
+
+        """,
+    }
+  })
+}
+
 test "an nDCG column of dashes adds no switch, and refuses no grade" with scenarios {
   reported = "method nDCG@3 MAP@2\nbm25 - 0.517\ndense - 0.350\n"
   on_empty_disk(() => {

@@ -3,7 +3,8 @@ import random
 import server/scenarios { CommandResult, run_command, write_file }
 import ../helpers { every_combination }
 import ../main {
-  expected_scores, on_empty_disk, plain_lines, refused, switches_for, with_example, write_study,
+  expected_scores, on_empty_disk, plain_lines, refused, score_files, switches_for, with_example,
+  write_study,
 }
 import ../study { Study }
 
@@ -38,6 +39,25 @@ test "score prints the plain model's scores under any switches" (seed: u64) with
     write_study(drawn)
     result = run_command("score rankings answers -m MAP --places 2 {switches_for(chosen)}")
     expect plain_lines(result.stdout) == expected_scores(drawn.methods(), chosen)
+  })
+}
+
+test "score keeps a document's last line, and breaks ties by id as text" with scenarios {
+  rankings = "q1 Q0 d1 1 9 run\nq1 Q0 d10 2 5 run\nq1 Q0 d9 1 5 run\nq1 Q0 d1 2 1 run\n"
+  answers = "q1 0 d10 1\nq1 0 d1 1\n"
+  switches = "-m P@1 -m MRR -m MAP --ties document-id --duplicates keep-last"
+  on_empty_disk(() => {
+    expect score_files(rankings, answers, switches)
+      == CommandResult { stdout: "method  P@1    MRR    MAP\nrun     0.000  0.500  0.583\n" }
+  })
+}
+
+// The first run has a at rank 1, and the second has b there with a higher score.
+test "runs that share a METHOD are scored as one method" with scenarios {
+  rankings = "q Q0 a 1 5 run\nq Q0 b 2 4 run\nq Q0 b 1 9 run\nq Q0 a 2 1 run\n"
+  on_empty_disk(() => {
+    expect score_files(rankings, "q 0 a 1\n", "-m MRR")
+      == CommandResult { stdout: "method  MRR\nrun     0.500\n" }
   })
 }
 

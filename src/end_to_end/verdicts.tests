@@ -1,6 +1,43 @@
 // What explain says of the winning method.
 import server/scenarios { CommandResult, run_command, write_file }
 import ../main { explain_files, four_results, on_empty_disk, plain_lines, with_example }
+import ../model_warnings { tied_warning }
+
+// z has the best MRR.
+test "a method that the table leaves out doesn't compete, and isn't in the report" with scenarios {
+  rankings = "q1 Q0 d1 1 9 x\nq1 Q0 d2 2 9 x\nq1 Q0 d2 1 9 y\nq1 Q0 d1 2 8 y\nq1 Q0 d1 1 9 z\n"
+  answers = "q1 0 d1 1\n"
+  reported = "method MRR\ny 50.0%\nx 50.0%\n"
+  on_empty_disk(() => {
+    expect explain_files(rankings, answers, reported, "--brief") == CommandResult {
+      stdout: """
+        Reproduced. Every printed digit is matched by 48 of 120 combinations:
+
+        ties                    empty  duplicates  averaging
+        document-id/worst-case  any    any         any
+
+        Under the corrected conventions (average, zero, keep-best, per-query):
+
+        method  metric  published  corrected
+        y       MRR     50.0%      50.0%
+        x       MRR     50.0%      75.0%
+
+        The winning method:
+
+        metric  published  corrected  winner
+        MRR     y = x      x          the tie differs
+
+        Quirks that are enough to change the winner on their own:
+
+        quirk               metric  winner
+        --ties document-id  MRR     y = x
+        --ties worst-case   MRR     y = x
+
+        """,
+      stderr: tied_warning("x"),
+    }
+  })
+}
 
 test "a change of winner that's rounding only says so, and its quirks are still listed"
     with scenarios {
