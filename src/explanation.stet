@@ -1,8 +1,6 @@
 // What the explain command finds, and then the report that puts it in words.
 import unicode
-import ./conventions {
-  Averaging, Conventions, Divisor, Duplicates, Empty, Gain, Ideal, Ties, corrected, is_quirk_of,
-}
+import ./conventions { Conventions, Scope, corrected, is_quirk_of }
 import ./experiment { Experiment }
 import ./folding { Row }
 import ./fraction { Fraction }
@@ -14,6 +12,7 @@ import ./search {
   Trial, has_tried, has_true_scores, matching, missed_positions, reproduces_cell, reproduces_table,
   should_try, table_scope, try_all,
 }
+import ./switches { command_line, switches_of }
 import ./winners { verdict, winners, wins }
 
 pub type Explanation {
@@ -231,7 +230,7 @@ fn Explanation.correction_section(self) -> Text {
     ])
   }
 
-  conventions = @switches(corrected).map(switch => switch.value).join(", ")
+  conventions = switches_of(corrected, @scope()).map(switch => switch.value).join(", ")
   "Under the corrected conventions ({conventions}):\n\n{unicode.format_table(rows, [])}"
 }
 
@@ -251,7 +250,7 @@ fn Explanation.quirk_section(self) -> Text? {
   var rows = List<List<Text>>()
   for blame in @blames() {
     with_quirk = @winners_under(blame.quirk, blame.metric)
-    rows.push([@command_line(blame.quirk), blame.metric.label(), @names(with_quirk)])
+    rows.push([command_line(blame.quirk, @scope()), blame.metric.label(), @names(with_quirk)])
   }
 
   if rows.is_empty() { return none }
@@ -281,42 +280,7 @@ fn Explanation.name_of(self, cell: Cell) -> Text {
   "{@experiment.methods[cell.method].name} {cell.metric.label()}"
 }
 
-// A switch and its value, spelled as on the command line, and how many values it can have.
-data Switch { name: Text, value: Text, value_count: Size }
-
-fn Switch.new(name: Str, case_name: Str, value_count: Size) -> Switch {
-  Switch { name, value: case_name.replace("_", "-"), value_count }
-}
-
-// Returns the switches that are tried for this table.
-fn Explanation.switches(self, conventions: Conventions) -> List<Switch> {
-  Conventions { ties, empty, duplicates, averaging, formula } = conventions
-  var switches: List<Switch> = [
-    Switch("ties", ties.name, Ties.all.size),
-    Switch("empty", empty.name, Empty.all.size),
-    Switch("duplicates", duplicates.name, Duplicates.all.size),
-    Switch("averaging", averaging.name, Averaging.all.size),
-  ]
-
-  scope = table_scope(@cells)
-  if scope.has_ndcg {
-    switches.push(Switch("gain", formula.gain.name, Gain.all.size))
-    switches.push(Switch("ideal", formula.ideal.name, Ideal.all.size))
-  }
-
-  if scope.has_map_at_k {
-    switches.push(Switch("divisor", formula.divisor.name, Divisor.all.size))
-  }
-
-  switches
-}
-
-// The switches that the score command needs for these conventions.
-fn Explanation.command_line(self, conventions: Conventions) -> Text {
-  defaults = @switches(corrected)
-  needed = @switches(conventions).filter(switch => not defaults.has(switch))
-  needed.map(switch => "--{switch.name} {switch.value}").join(" ")
-}
+fn Explanation.scope(self) -> Scope { table_scope(@cells) }
 
 fn Explanation.combination_table(
   self,
@@ -324,24 +288,20 @@ fn Explanation.combination_table(
   is_brief: Bool,
   note: fn(Trial) -> Text,
 ) -> Text {
-  columns = @switches(corrected)
+  scope = @scope()
+  columns = switches_of(corrected, scope)
   listed = trials.map(trial => Row {
-    cells: @switches(trial.conventions).map(switch => [switch.value]),
+    cells: switches_of(trial.conventions, scope).map(switch => [switch.value]),
     note: note(trial),
   })
 
   rows = if is_brief { folding.fold(listed, columns.size) } else { listed }
   var lines: List<List<Text>> = [columns.map(switch => switch.name)]
   for row in rows {
-    var line = List.filled_by(columns.size, at => cell_text(row.cells[at], columns[at]))
+    var line = List.filled_by(columns.size, at => columns[at].choice_text(row.cells[at]))
     if not row.note.is_empty() { line.push(row.note) }
     lines.push(line)
   }
 
   unicode.format_table(lines, [])
-}
-
-// The values come in the order that they were tried, which is README.md's.
-fn cell_text(values: [Text], switch: Switch) -> Text {
-  if values.size == switch.value_count { "any" } else { values.join("/") }
 }
