@@ -1,25 +1,21 @@
-// What the explain command finds, and then the report that puts it in words.
-import unicode
+// What the explain command finds. report.stet puts it in words.
 import ./conventions { Conventions, Scope, corrected, is_quirk_of }
 import ./experiment { Experiment }
-import ./folding { Row }
 import ./fraction { Fraction }
 import ./metric { Metric }
 import ./printed { gap }
 import ./published { Cell }
-import ./report { shown }
 import ./search {
   Trial, has_tried, has_true_scores, matching, missed_positions, reproduces_cell, reproduces_table,
   should_try, table_scope, try_all,
 }
-import ./switches { command_line, switches_of }
 import ./winners { verdict, winners, wins }
 
 pub type Explanation {
-  experiment: read Experiment,
-  cells: [Cell],
-  trials: List<Trial>,
-  matches: List<Trial>,
+  pub readonly experiment: read Experiment,
+  pub readonly cells: [Cell],
+  pub readonly trials: List<Trial>,
+  pub readonly matches: List<Trial>,
 }
   claim every conventions: Conventions {
     has_tried(@trials, conventions) == should_try(conventions.formula, @cells)
@@ -57,7 +53,7 @@ pub fn Explanation.is_reproduced(self) -> Bool {
 }
 
 // Returns the trials that miss the fewest scores.
-fn Explanation.closest(self) -> List<Trial> {
+pub fn Explanation.closest(self) -> List<Trial> {
   claim not result.is_empty()
   claim every trial in result { @trials.has(trial) }
   claim every trial in @trials {
@@ -76,7 +72,7 @@ fn published_score(cell: Cell) -> Fraction? {
   cell.printed.value()
 }
 
-fn Explanation.published_winners(self, metric: Metric) -> List<Size> {
+pub fn Explanation.published_winners(self, metric: Metric) -> List<Size> {
   claim every method: Size {
     result.has(method) == wins(method, @cells, @cells.map(cell => published_score(cell)), metric)
   }
@@ -95,7 +91,7 @@ spec fn Explanation.wins_under(
   }
 }
 
-fn Explanation.winners_under(self, conventions: Conventions, metric: Metric) -> List<Size> {
+pub fn Explanation.winners_under(self, conventions: Conventions, metric: Metric) -> List<Size> {
   claim every method: Size {
     result.has(method) == @wins_under(conventions, metric, method)
   }
@@ -110,7 +106,7 @@ spec fn Explanation.has_new_winners(self, metric: Metric) -> Bool {
   }
 }
 
-fn Explanation.is_rounding_only(self, metric: Metric) -> Bool {
+pub fn Explanation.is_rounding_only(self, metric: Metric) -> Bool {
   claim result
     == (@has_new_winners(metric) and every cell in @cells {
       if cell.metric == metric { reproduces_cell(corrected, @experiment, cell) }
@@ -131,11 +127,11 @@ fn Explanation.is_rounding_only(self, metric: Metric) -> Bool {
   true
 }
 
-data Blame { quirk: Conventions, metric: Metric }
+pub data Blame { quirk: Conventions, metric: Metric }
 
 // Takes each quirk that a match has, with the other conventions corrected, and says where that
 // alone gives other winners.
-fn Explanation.blames(self) -> List<Blame> {
+pub fn Explanation.blames(self) -> List<Blame> {
   claim every blame: Blame {
     result.has(blame)
       == ((any trial in @matches { is_quirk_of(blame.quirk, trial.conventions) })
@@ -174,97 +170,13 @@ fn Explanation.is_to_blame(self, blame: Blame) -> Bool {
     != :same
 }
 
-pub fn Explanation.text(self, is_brief: Bool = false) -> Text {
-  finding = if @is_reproduced() { @match_section(is_brief) } else { @near_miss_section(is_brief) }
-  var sections: List<Text> = [finding, @correction_section(), @winner_section()]
-  if @quirk_section() is some(section) { sections.push(section) }
-  sections.join("\n")
-}
-
-fn Explanation.match_section(self, is_brief: Bool) -> Text {
-  heading =
-    "Reproduced. Every printed digit is matched by {@matches.size} of {@trials.size} combinations:"
-  "{heading}\n\n{@combination_table(@matches, is_brief, trial => @halfway_note(trial))}"
-}
-
-fn Explanation.halfway_note(self, trial: Trial) -> Text {
-  var names = List<Text>()
-  for at, cell in @cells {
-    if trial.scores[at] is some(score) and cell.printed.fit(score) == :halfway {
-      names.push(@name_of(cell))
-    }
-  }
-
-  if names.is_empty() { "" } else { "exactly halfway: {names.join(", ")}" }
-}
-
-fn Explanation.near_miss_section(self, is_brief: Bool) -> Text {
-  heading = "Not reproduced. None of the {@trials.size} combinations matches every printed digit."
-  closest = @closest()
-  fewest = closest[0].misses(@cells).size
-  if fewest == @cells.size { return "{heading}\nNone matches even one score.\n" }
-
-  table = @combination_table(closest, is_brief, trial => @miss_note(trial))
-  "{heading}\nThe closest match {@cells.size - fewest} of the {@cells.size} scores:\n\n{table}"
-}
-
-fn Explanation.miss_note(self, trial: Trial) -> Text {
-  notes = trial.misses(@cells).map(at => {
-    cell = @cells[at]
-    "{@name_of(cell)} is {shown(trial.scores[at], cell.printed.style)}, not {cell.printed.text()}"
-  })
-
-  notes.join("; ")
-}
-
-fn Explanation.correction_section(self) -> Text {
-  scores = @scores_under(corrected)
-  var rows: List<List<Text>> = [["method", "metric", "published", "corrected"]]
-  for at, cell in @cells {
-    now = shown(scores[at], cell.printed.style)
-    rows.push([
-      @experiment.methods[cell.method].name,
-      cell.metric.label(),
-      cell.printed.text(),
-      now,
-    ])
-  }
-
-  conventions = switches_of(corrected, @scope()).map(switch => switch.value).join(", ")
-  "Under the corrected conventions ({conventions}):\n\n{unicode.format_table(rows, [])}"
-}
-
-fn Explanation.winner_section(self) -> Text {
-  var rows: List<List<Text>> = [["metric", "published", "corrected", "winner"]]
-  for metric in @metrics() {
-    before = @published_winners(metric)
-    after = @winners_under(corrected, metric)
-    note = if @is_rounding_only(metric) { " (rounding only)" } else { "" }
-    rows.push([metric.label(), @names(before), @names(after), verdict(before, after).text + note])
-  }
-
-  "The winning method:\n\n{unicode.format_table(rows, [])}"
-}
-
-fn Explanation.quirk_section(self) -> Text? {
-  var rows = List<List<Text>>()
-  for blame in @blames() {
-    with_quirk = @winners_under(blame.quirk, blame.metric)
-    rows.push([command_line(blame.quirk, @scope()), blame.metric.label(), @names(with_quirk)])
-  }
-
-  if rows.is_empty() { return none }
-  rows.insert(0, ["quirk", "metric", "winner"])
-  "Quirks that are enough to change the winner on their own:\n\n{unicode.format_table(rows, [])}"
-}
-
-fn Explanation.scores_under(self, conventions: Conventions) -> [Fraction?] {
+pub fn Explanation.scores_under(self, conventions: Conventions) -> [Fraction?] {
   trial = @trials.first_where(trial => trial.conventions == conventions)
     else panic("every combination was tried")
   trial.scores
 }
 
-fn Explanation.metrics(self) -> List<Metric> {
+pub fn Explanation.metrics(self) -> List<Metric> {
   claim every metric: Metric {
     result.has(metric) == any cell in @cells { cell.metric == metric }
   }
@@ -272,36 +184,4 @@ fn Explanation.metrics(self) -> List<Metric> {
   Set.of(@cells.map(cell => cell.metric)).keys()
 }
 
-fn Explanation.names(self, methods: [Size]) -> Text {
-  methods.map(method => @experiment.methods[method].name).join(" = ")
-}
-
-fn Explanation.name_of(self, cell: Cell) -> Text {
-  "{@experiment.methods[cell.method].name} {cell.metric.label()}"
-}
-
-fn Explanation.scope(self) -> Scope { table_scope(@cells) }
-
-fn Explanation.combination_table(
-  self,
-  trials: [Trial],
-  is_brief: Bool,
-  note: fn(Trial) -> Text,
-) -> Text {
-  scope = @scope()
-  columns = switches_of(corrected, scope)
-  listed = trials.map(trial => Row {
-    cells: switches_of(trial.conventions, scope).map(switch => [switch.value]),
-    note: note(trial),
-  })
-
-  rows = if is_brief { folding.fold(listed, columns.size) } else { listed }
-  var lines: List<List<Text>> = [columns.map(switch => switch.name)]
-  for row in rows {
-    var line = List.filled_by(columns.size, at => columns[at].choice_text(row.cells[at]))
-    if not row.note.is_empty() { line.push(row.note) }
-    lines.push(line)
-  }
-
-  unicode.format_table(lines, [])
-}
+pub fn Explanation.scope(self) -> Scope { table_scope(@cells) }

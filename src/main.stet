@@ -129,7 +129,7 @@ fn run_explain(rankings: Path, answers: Path, table: Path, options: Explaining) 
   cells = published.read_table(table_text, loaded.methods.map(method => method.name))
   graded = graded_for(cells.map(cell => cell.metric), loaded, answers_text)
   explanation = Explanation(graded, cells)
-  io.write_stdout(explanation.text(options.is_brief))
+  io.write_stdout(report.explanation_text(explanation, options.is_brief))
   if explanation.is_reproduced() { return 0 }
 
   warn_of_mark(:rankings, rankings_text)

@@ -76,11 +76,7 @@ fn entries_for(cells: [Cell], scores: [Fraction?], metric: Metric) -> List<Entry
   entries
 }
 
-pub table Verdict | text: Str {
-  same            | "same"
-  tie_differs     | "the tie differs"
-  changes         | "changes"
-}
+pub type Verdict = same | tie_differs | changes
 
 // A win that becomes shared, or stops being shared, is less than a change of winner.
 pub fn verdict(before: [Size], after: [Size]) -> Verdict {

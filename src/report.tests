@@ -9,8 +9,7 @@ fn lines_for(table: Str) -> List<Text> {
   ]
 
   cells = read_table(table, ["tied", "low"])
-  Explanation(experiment_of(methods), cells)
-    .text()
+  explanation_text(Explanation(experiment_of(methods), cells))
     .lines()
     .map(line => line.words().list().join(" "))
 }
