@@ -9,6 +9,7 @@ import ./conventions {
 import ./experiment { BadInput, Experiment }
 import ./explanation { Explanation }
 import ./grades { is_regraded, with_grades }
+import ./input { Input }
 import ./lab { Lab }
 import ./metric { Metric, metric_names, scope_of }
 import ./printed { Places, Style }
@@ -68,26 +69,16 @@ const usual_metrics: List<Metric> = [
   :average_precision,
 ]
 
-// Some editors begin a file with this, and it would become part of the first word.
-const byte_order_mark = "\u{feff}"
-
-// The old module opens its files as Python's text, where CR LF and a lone CR both become LF.
-fn read_input(path: Path) -> Text {
-  text = io.read_text(path) catch e { fail BadInput { message: "{e}" } }
-  text.replace("\r\n", "\n").replace("\r", "\n")
-}
-
-fn load_experiment(rankings: Str, answers: Str) -> Experiment {
-  loaded =
-    experiment.load(rankings.trim_prefix(byte_order_mark), answers.trim_prefix(byte_order_mark))
+fn load_experiment(rankings: Input, answers: Input) -> Experiment {
+  loaded = experiment.load(rankings.text(), answers.text())
   warn_of_doubts(loaded)
   loaded
 }
 
 // Only nDCG reads the grades, so only it refuses answers for them.
-fn graded_for(metrics: [Metric], take loaded: Experiment, answers: Str) -> Experiment {
+fn graded_for(metrics: [Metric], take loaded: Experiment, answers: Input) -> Experiment {
   if not scope_of(metrics).has_ndcg { return loaded }
-  with_grades(loaded, answers.trim_prefix(byte_order_mark))
+  with_grades(loaded, answers.text())
 }
 
 // This can't reach standard output, and has no failure that could change the exit code.
@@ -106,7 +97,12 @@ fn warn_of_doubts(loaded: Experiment) uses Stderr {
   }
 }
 
-fn run_explain(rankings: Path, answers: Path, table: Path, options: Explaining) -> u8 {
+fn run_explain(
+  rankings_path: Path,
+  answers_path: Path,
+  table_path: Path,
+  options: Explaining,
+) -> u8 {
   // The exit code says whether any combination reproduces the table that was read, from the joined
   // results. Only their grades may change, and only if the table reports an nDCG.
   claim if succeeds {
@@ -122,27 +118,27 @@ fn run_explain(rankings: Path, answers: Path, table: Path, options: Explaining) 
     }
   }
 
-  table_text = read_input(table)
-  rankings_text = read_input(rankings)
-  answers_text = read_input(answers)
-  loaded = load_experiment(rankings_text, answers_text)
-  cells = published.read_table(table_text, loaded.methods.map(method => method.name))
-  graded = graded_for(cells.map(cell => cell.metric), loaded, answers_text)
+  table = input.read_text(table_path)
+  rankings = Input.read(:rankings, rankings_path)
+  answers = Input.read(:answers, answers_path)
+  loaded = load_experiment(rankings, answers)
+  cells = published.read_table(table, loaded.methods.map(method => method.name))
+  graded = graded_for(cells.map(cell => cell.metric), loaded, answers)
   explanation = Explanation(graded, cells)
   io.write_stdout(report.explanation_text(explanation, options.is_brief))
   if explanation.is_reproduced() { return 0 }
 
-  warn_of_mark(:rankings, rankings_text)
-  warn_of_mark(:answers, answers_text)
+  warn_of_mark(rankings)
+  warn_of_mark(answers)
   warn_of_percentages(cells, graded)
   1
 }
 
 // The old module keeps the mark, so it may have printed a table that no combination reproduces.
-fn warn_of_mark(source: screen.Source, text: Str) {
-  if not text.starts_with(byte_order_mark) { return }
+fn warn_of_mark(file: Input) {
+  if not file.has_mark() { return }
   effect = "the old module reads as part of a query's id"
-  io.print_error("rescore: the {source.name} begin with a byte-order mark, which {effect}")
+  io.print_error("rescore: the {file.source.name} begin with a byte-order mark, which {effect}")
 }
 
 fn warn_of_percentages(cells: [Cell], loaded: Experiment) uses Stderr {
@@ -154,7 +150,7 @@ fn warn_of_percentages(cells: [Cell], loaded: Experiment) uses Stderr {
   io.print_error("rescore: {score}, which is above 1; {advice}")
 }
 
-fn run_score(rankings: Path, answers: Path, options: Scoring) -> u8 {
+fn run_score(rankings_path: Path, answers_path: Path, options: Scoring) -> u8 {
   named = options.metrics.map(name => Metric.read(name)
     else fail BadInput { message: "{name} isn't {metric_names}" })
 
@@ -171,9 +167,9 @@ fn run_score(rankings: Path, answers: Path, options: Scoring) -> u8 {
     formula: Formula { gain: options.gain, ideal: options.ideal, divisor: options.divisor },
   }
 
-  rankings_text = read_input(rankings)
-  answers_text = read_input(answers)
-  graded = graded_for(metrics, load_experiment(rankings_text, answers_text), answers_text)
+  rankings = Input.read(:rankings, rankings_path)
+  answers = Input.read(:answers, answers_path)
+  graded = graded_for(metrics, load_experiment(rankings, answers), answers)
   io.write_stdout(report.score_table(graded, metrics, conventions, Style {
     places: options.places,
   }))
