@@ -1,16 +1,15 @@
 // Reads the files that the command line names.
 import io
 import ./experiment { BadInput }
-import ./screen { Source }
 
 // Some editors begin a file with this, and it would become part of the first word.
 const byte_order_mark = "\u{feff}"
 
 // Rankings or answers. Other modules only get the text without its mark, so the join and the grades
 // can't read it differently. A table needs none of this, since `lines` drops its mark.
-pub type Input { pub readonly source: Source, saved: Text }
+pub type Input { saved: Text }
 
-pub fn Input.read(source: Source, path: Path) -> Input { Input { source, saved: read_text(path) } }
+pub fn Input.read(path: Path) -> Input { Input { saved: read_text(path) } }
 
 pub fn Input.text(self) -> Str { @saved.trim_prefix(byte_order_mark) }
 

@@ -13,11 +13,11 @@ import ./input { Input }
 import ./lab { Lab }
 import ./metric { Metric, metric_names, scope_of }
 import ./printed { Places, Style }
-import ./published { Cell }
+import ./published
 import ./report
 import ./screen
 import ./search { reports_ndcg, reproduces_table }
-import ./warnings { warnings_for }
+import ./warnings { Warning }
 
 // No text reaches the old join unless it has passed the screen.
 claim before Lab.join(rankings, answers) {
@@ -71,7 +71,7 @@ const usual_metrics: List<Metric> = [
 
 fn load_experiment(rankings: Input, answers: Input) -> Experiment {
   loaded = experiment.load(rankings.text(), answers.text())
-  warn_of_doubts(loaded)
+  warn(warnings.on_loading(loaded))
   loaded
 }
 
@@ -82,19 +82,10 @@ fn graded_for(metrics: [Metric], take loaded: Experiment, answers: Input) -> Exp
 }
 
 // This can't reach standard output, and has no failure that could change the exit code.
-fn warn_of_doubts(loaded: Experiment) uses Stderr {
+fn warn(found: [Warning]) uses Stderr {
   claim succeeds
 
-  if loaded.unjudged_queries.first() is some(id) {
-    count = loaded.unjudged_queries.size.with_noun("query", "queries")
-    io.print_error("rescore: left out {count} that the answers don't mention, starting with {id}")
-  }
-
-  for method in loaded.methods {
-    for warning in warnings_for(method) {
-      io.print_error("rescore: {warning.message(method.name)}")
-    }
-  }
+  for warning in found { io.print_error("rescore: {warning.message()}") }
 }
 
 fn run_explain(
@@ -119,8 +110,8 @@ fn run_explain(
   }
 
   table = input.read_text(table_path)
-  rankings = Input.read(:rankings, rankings_path)
-  answers = Input.read(:answers, answers_path)
+  rankings = Input.read(rankings_path)
+  answers = Input.read(answers_path)
   loaded = load_experiment(rankings, answers)
   cells = published.read_table(table, loaded.methods.map(method => method.name))
   graded = graded_for(cells.map(cell => cell.metric), loaded, answers)
@@ -128,26 +119,8 @@ fn run_explain(
   io.write_stdout(report.explanation_text(explanation, options.is_brief))
   if explanation.is_reproduced() { return 0 }
 
-  warn_of_mark(rankings)
-  warn_of_mark(answers)
-  warn_of_percentages(cells, graded)
+  warn(warnings.on_no_match(rankings, answers, cells, graded))
   1
-}
-
-// The old module keeps the mark, so it may have printed a table that no combination reproduces.
-fn warn_of_mark(file: Input) {
-  if not file.has_mark() { return }
-  effect = "the old module reads as part of a query's id"
-  io.print_error("rescore: the {file.source.name} begin with a byte-order mark, which {effect}")
-}
-
-fn warn_of_percentages(cells: [Cell], loaded: Experiment) uses Stderr {
-  claim succeeds
-
-  cell = cells.first_where(cell => cell.printed.looks_like_percentage()) else return
-  score = "{loaded.methods[cell.method].name}'s {cell.metric.label()} is {cell.printed.text()}"
-  advice = "if the table is in percentages, end each score with %"
-  io.print_error("rescore: {score}, which is above 1; {advice}")
 }
 
 fn run_score(rankings_path: Path, answers_path: Path, options: Scoring) -> u8 {
@@ -167,8 +140,8 @@ fn run_score(rankings_path: Path, answers_path: Path, options: Scoring) -> u8 {
     formula: Formula { gain: options.gain, ideal: options.ideal, divisor: options.divisor },
   }
 
-  rankings = Input.read(:rankings, rankings_path)
-  answers = Input.read(:answers, answers_path)
+  rankings = Input.read(rankings_path)
+  answers = Input.read(answers_path)
   graded = graded_for(metrics, load_experiment(rankings, answers), answers)
   io.write_stdout(report.score_table(graded, metrics, conventions, Style {
     places: options.places,
