@@ -65,8 +65,8 @@ Scoring is cli.Cli {
 const usual_metrics: List<Metric> = [
   :precision(5),
   :recall(5),
-  :reciprocal_rank,
-  :average_precision,
+  :reciprocal_rank(none),
+  :average_precision(none),
 ]
 
 fn load_experiment(rankings: Input, answers: Input) -> Experiment {

@@ -67,7 +67,7 @@ pub fn plain_lines(text: Str) -> List<Text> {
 // The plain model's table of MAP, to two places.
 pub fn expected_scores(methods: [PlainMethod], chosen: Conventions) -> List<Text> {
   rows = methods.map(method => {
-    (top, bottom) = model_score(method.queries, :average_precision, chosen)
+    (top, bottom) = model_score(method.queries, :average_precision(none), chosen)
     "{method.name} {two_places(hundredths_of(top, bottom))}"
   })
 

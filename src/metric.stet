@@ -10,32 +10,38 @@ import ./ranking { Group, Ranking }
 
 pub type Cutoff = Int where it >= 1
 
-// No ranking reaches this far.
-const no_cutoff: Cutoff = Int.max_value()
-
+// A metric whose cutoff is none goes through the whole ranking. That isn't the same metric as one
+// with the largest cutoff, which has another name and, for MAP, a choice of divisor.
 pub type Metric =
   | precision(Cutoff)
   | recall(Cutoff)
-  | reciprocal_rank
-  | reciprocal_rank_at(Cutoff)
-  | average_precision
-  | average_precision_at(Cutoff)
+  | reciprocal_rank(Cutoff?)
+  | average_precision(Cutoff?)
   | ndcg(Cutoff?)
+
+fn Metric.cutoff(self) -> Cutoff? {
+  match self {
+    :precision(cutoff) | :recall(cutoff) => cutoff
+    :reciprocal_rank(cutoff) | :average_precision(cutoff) | :ndcg(cutoff) => cutoff
+  }
+}
+
+// The last rank that earns credit. With no cutoff, it's one that no ranking reaches.
+fn Metric.last_rank(self) -> Cutoff { @cutoff() else Int.max_value() }
 
 pub const metric_names = "P@k, R@k, MRR, MRR@k, MAP, MAP@k, nDCG or nDCG@k"
 
 // Reads a name such as P@5, R@10, MRR or MAP, in either case.
 pub fn Metric.read(name: Str) -> Metric? {
   upper = name.upper_ascii()
-  match upper.cut('@') {
-    ("P", some(digits)) => :precision(try read_cutoff(digits))
-    ("R", some(digits)) => :recall(try read_cutoff(digits))
-    ("MRR", none) => :reciprocal_rank
-    ("MRR", some(digits)) => :reciprocal_rank_at(try read_cutoff(digits))
-    ("MAP", none) => :average_precision
-    ("MAP", some(digits)) => :average_precision_at(try read_cutoff(digits))
-    ("NDCG", none) => :ndcg(none)
-    ("NDCG", some(digits)) => :ndcg(try read_cutoff(digits))
+  (measure, suffix) = upper.cut('@')
+  cutoff: Cutoff? = if suffix is some(digits) { try read_cutoff(digits) } else { none }
+  match measure {
+    "P" => :precision(try cutoff)
+    "R" => :recall(try cutoff)
+    "MRR" => :reciprocal_rank(cutoff)
+    "MAP" => :average_precision(cutoff)
+    "NDCG" => :ndcg(cutoff)
     else => none
   }
 }
@@ -43,16 +49,15 @@ pub fn Metric.read(name: Str) -> Metric? {
 fn read_cutoff(digits: Str) -> Cutoff? { Cutoff.of(try digits.parse_digits(10)) }
 
 pub fn Metric.label(self) -> Text {
-  match self {
-    :precision(cutoff) => "P@{cutoff}"
-    :recall(cutoff) => "R@{cutoff}"
-    :reciprocal_rank => "MRR"
-    :reciprocal_rank_at(cutoff) => "MRR@{cutoff}"
-    :average_precision => "MAP"
-    :average_precision_at(cutoff) => "MAP@{cutoff}"
-    :ndcg(none) => "nDCG"
-    :ndcg(some(cutoff)) => "nDCG@{cutoff}"
+  measure = match self {
+    :precision(_) => "P"
+    :recall(_) => "R"
+    :reciprocal_rank(_) => "MRR"
+    :average_precision(_) => "MAP"
+    :ndcg(_) => "nDCG"
   }
+
+  if @cutoff() is some(cutoff) { "{measure}@{cutoff}" } else { measure }
 }
 
 const max_ndcg_places = 20
@@ -66,7 +71,7 @@ pub fn Metric.places_problem(self, places: Int) -> Text? {
 pub fn scope_of(metrics: [Metric]) -> Scope {
   Scope {
     has_ndcg: metrics.any(metric => metric is :ndcg(_)),
-    has_map_at_k: metrics.any(metric => metric is :average_precision_at(_)),
+    has_map_at_k: metrics.any(metric => metric is :average_precision(some(_))),
   }
 }
 
@@ -75,9 +80,9 @@ pub fn Metric.own_part(self, formula: Formula) -> Formula { formula.within(scope
 
 // Returns the discounts that this metric needs, for any method and under any conventions.
 pub fn Metric.discounts_for(self, experiment: Experiment) -> Discounts {
-  :ndcg(cutoff) = self else return Discounts(0)
+  if self is not :ndcg(_) { return Discounts(0) }
   ranked = experiment.methods.map(method => longest(method.queries)).max() else 0
-  Discounts(min(max(ranked, longest(experiment.judged)), cutoff else no_cutoff))
+  Discounts(min(max(ranked, longest(experiment.judged)), @last_rank()))
 }
 
 fn longest(queries: [Query]) -> Size {
@@ -94,23 +99,19 @@ fn Credit.new(take earned: Fraction, possible: Int) -> Credit {
 pub fn Metric.credit(self, ranking: Ranking, formula: Formula, discounts: Discounts) -> Credit {
   groups = ranking.groups
   answer_count = ranking.answer_grades.size
+  last_rank = @last_rank()
   match self {
-    :precision(cutoff) => Credit(correct_within(groups, cutoff), cutoff)
-    :recall(cutoff) => Credit(correct_within(groups, cutoff), answer_count)
-    :reciprocal_rank => Credit(reciprocal_rank(groups, no_cutoff), 1)
-    :reciprocal_rank_at(cutoff) => Credit(reciprocal_rank(groups, cutoff), 1)
-    :average_precision => Credit(precision_sum(groups, no_cutoff), answer_count)
-    :average_precision_at(cutoff) =>
-      Credit(precision_sum(groups, cutoff), divide_by(formula.divisor, answer_count, cutoff))
-    :ndcg(cutoff) => {
-      last_rank = cutoff else no_cutoff
-      Credit {
-        earned: Fraction {
-          top: dcg.earned(ranking, last_rank, formula.gain, discounts),
-          bottom: nat(1),
-        },
-        possible: dcg.possible(ranking, last_rank, formula.gain, formula.ideal, discounts),
-      }
+    :precision(_) => Credit(correct_within(groups, last_rank), last_rank)
+    :recall(_) => Credit(correct_within(groups, last_rank), answer_count)
+    :reciprocal_rank(_) => Credit(reciprocal_rank(groups, last_rank), 1)
+    :average_precision(_) =>
+      Credit(precision_sum(groups, last_rank), divide_by(formula.divisor, answer_count, last_rank))
+    :ndcg(_) => Credit {
+      earned: Fraction {
+        top: dcg.earned(ranking, last_rank, formula.gain, discounts),
+        bottom: nat(1),
+      },
+      possible: dcg.possible(ranking, last_rank, formula.gain, formula.ideal, discounts),
     }
   }
 }

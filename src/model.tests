@@ -70,10 +70,10 @@ fn earned_by(order: [Grade], metric: Metric) -> Int {
     found += 1
     earned += match metric {
       :precision(k) | :recall(k) => if i < k { one } else { 0 }
-      :reciprocal_rank => if found == 1 { one / (i + 1) } else { 0 }
-      :reciprocal_rank_at(k) => if found == 1 and i < k { one / (i + 1) } else { 0 }
-      :average_precision => one * found / (i + 1)
-      :average_precision_at(k) => if i < k { one * found / (i + 1) } else { 0 }
+      :reciprocal_rank(none) => if found == 1 { one / (i + 1) } else { 0 }
+      :reciprocal_rank(some(k)) => if found == 1 and i < k { one / (i + 1) } else { 0 }
+      :average_precision(none) => one * found / (i + 1)
+      :average_precision(some(k)) => if i < k { one * found / (i + 1) } else { 0 }
       :ndcg(_) => panic("nDCG has its own model")
     }
   }
@@ -103,10 +103,10 @@ pub fn model_score(queries: [Query], metric: Metric, conventions: Conventions) -
     earned = each_order.sum(order => earned_by(order, metric)) / each_order.size
     possible: Int = match metric {
       :precision(k) => k
-      :reciprocal_rank | :reciprocal_rank_at(_) => 1
-      :average_precision_at(k)
+      :reciprocal_rank(_) => 1
+      :average_precision(some(k))
         if conventions.formula.divisor == :capped and k < query.answer_grades.size => k
-      :recall(_) | :average_precision | :average_precision_at(_) => query.answer_grades.size
+      :recall(_) | :average_precision(_) => query.answer_grades.size
       :ndcg(_) => panic("nDCG has its own model")
     }
 

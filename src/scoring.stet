@@ -158,7 +158,7 @@ pub proof fn other_switches_are_ignored(
     a.formula.gain == b.formula.gain and a.formula.ideal == b.formula.ideal
   }
 
-  require if metric is :average_precision_at(_) { a.formula.divisor == b.formula.divisor }
+  require if metric is :average_precision(some(_)) { a.formula.divisor == b.formula.divisor }
 
   claim if score(experiment, method, metric, a) returns x {
     score(experiment, method, metric, b) returns _ and score(experiment, method, metric, b) == x

@@ -12,12 +12,12 @@ const metrics: List<Metric> = [
   :precision(10),
   :recall(2),
   :recall(6),
-  :reciprocal_rank,
-  :reciprocal_rank_at(2),
-  :reciprocal_rank_at(5),
-  :average_precision,
-  :average_precision_at(2),
-  :average_precision_at(6),
+  :reciprocal_rank(none),
+  :reciprocal_rank(2),
+  :reciprocal_rank(5),
+  :average_precision(none),
+  :average_precision(2),
+  :average_precision(6),
   :ndcg(2),
   :ndcg(5),
   :ndcg(none),
@@ -158,8 +158,8 @@ test "repeating a result or giving up on a query never raises a corrected score"
 test "a capped divisor changes MAP@k, but not MAP or R@k" {
   queries = [query_of(3, "A2 B1")]
   capped = Conventions { ..corrected, formula: Formula { divisor: :capped } }
-  expect is_score(score_of(queries, :average_precision_at(2), corrected), 2, 3)
-  expect is_score(score_of(queries, :average_precision_at(2), capped), 1, 1)
-  other = each(Metric.average_precision_at(4), :average_precision, :recall(2))
+  expect is_score(score_of(queries, :average_precision(2), corrected), 2, 3)
+  expect is_score(score_of(queries, :average_precision(2), capped), 1, 1)
+  other = each(Metric.average_precision(4), :average_precision(none), :recall(2))
   expect is_score(score_of(queries, other, capped), 2, 3)
 }

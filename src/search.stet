@@ -50,7 +50,7 @@ pub spec fn reports_ndcg(cells: [Cell]) -> Bool {
 }
 
 spec fn reports_map_at_k(cells: [Cell]) -> Bool {
-  any cell in cells { cell.metric is :average_precision_at(_) }
+  any cell in cells { cell.metric is :average_precision(some(_)) }
 }
 
 // A switch stays corrected unless the table reports a metric that it's for.

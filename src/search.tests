@@ -41,7 +41,11 @@ test "the matches are just those that the plain model finds" (
   })
 
   var cells = List<Cell>(), expected = every_combination()
-  for (method, metric) in [(1, Metric.precision(2)), (0, :average_precision), (1, :recall(3))] {
+  for (method, metric) in [
+    (1, Metric.precision(2)),
+    (0, :average_precision(none)),
+    (1, :recall(3)),
+  ] {
     queries = methods[method].queries
     (top, bottom) = model_score(queries, metric, hidden)
     if bottom == 0 { continue }

@@ -190,7 +190,7 @@ test "the report on P@k, R@k, MRR and MAP is what the plain model says" (seed: u
   set_time_limit(120s)
   var rng = random.new(seed)
   drawn = Study.draw(edit rng, 7)
-  metrics = [Metric.precision(2), :recall(3), :reciprocal_rank, :average_precision]
+  metrics = [Metric.precision(2), :recall(3), :reciprocal_rank(none), :average_precision(none)]
   on_empty_disk(() => check_report(drawn, metrics, edit rng))
 }
 
@@ -199,7 +199,7 @@ test "the report on MRR@k, MAP@k and nDCG is what the plain model says" (seed: u
   set_time_limit(120s)
   var rng = random.new(seed)
   drawn = Study.draw(edit rng, 4)
-  var metrics = [Metric.reciprocal_rank_at(2), :average_precision_at(2), :ndcg(2), :ndcg(none)]
+  var metrics = [Metric.reciprocal_rank(2), :average_precision(2), :ndcg(2), :ndcg(none)]
   rng.shuffle(edit metrics)
   on_empty_disk(() => check_report(drawn, metrics[..2], edit rng))
 }

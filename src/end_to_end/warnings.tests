@@ -399,7 +399,9 @@ test "both commands warn as the plain model does, and print what they otherwise 
     expect scored.exit_code == 0 and plain_lines(scored.stdout) == expected_scores(methods, chosen)
 
     // The table reports only the first method.
-    reported = [Reported { method: 0, metric: :reciprocal_rank, hundredths: rng.below(2) * 100 }]
+    reported = [
+      Reported { method: 0, metric: :reciprocal_rank(none), hundredths: rng.below(2) * 100 },
+    ]
     write_file("table", "method MRR\n{methods[0].name} {two_places(reported[0].hundredths)}\n")
     expected = expected_report(methods, reported)
     explained = run_command("explain rankings answers table")
