@@ -27,8 +27,13 @@ pub data Query { id: Text, answer_grades: Grades, hits: List<Hit> }
 pub data Method { name: Text, queries: List<Query> }
   where queries.all(query => not query.hits.is_empty())
 
-// `judged` has every query that the answers mention, with no hits.
-pub data Experiment { methods: List<Method>, judged: List<Query>, unjudged_queries: List<Text> }
+// `answer_queries` has every query of the answers, with no hits. An unjudged query is one that was
+// ranked, but isn't in the answers.
+pub data Experiment {
+  methods: List<Method>,
+  answer_queries: List<Query>,
+  unjudged_queries: List<Text>,
+}
 
 // Input that the program refuses, with a message for the user.
 pub data BadInput { message: Text }
@@ -40,7 +45,7 @@ pub fn load(rankings: Str, answers: Str) -> Experiment {
   if joined.methods.is_empty() { fail BadInput { message: "rankings: there are no results" } }
   if joined.query_ids.is_empty() { fail BadInput { message: "answers: there are no queries" } }
 
-  judged = List.filled_by(joined.query_ids.size, at => Query {
+  answer_queries = List.filled_by(joined.query_ids.size, at => Query {
     id: joined.query_ids[at],
     answer_grades: List.filled(joined.answer_counts[at], Grade(1)),
     hits: [],
@@ -49,11 +54,11 @@ pub fn load(rankings: Str, answers: Str) -> Experiment {
   methods = joined.methods.map(method => Method {
     name: method.name,
     queries: method.queries.map(
-      query => with_hits(judged[query.position], method.name, query.rows)
+      query => with_hits(answer_queries[query.position], method.name, query.rows)
     ),
   })
 
-  Experiment { methods, judged, unjudged_queries: joined.unjudged_queries }
+  Experiment { methods, answer_queries, unjudged_queries: joined.unjudged_queries }
 }
 
 // The old join lets a score of NaN through, and that has no place in any order.

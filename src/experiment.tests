@@ -17,13 +17,13 @@ test "a hit is listed at any grade, but only for its own query" {
   expect query.hits.map(hit => hit.is_listed) == [true, true, true, false]
 }
 
-test "a method has the judged queries that it ranked, in the answers' order, and no other" {
+test "a method has the answers' queries that it ranked, in their order, and no other" {
   rankings = "q3 Q0 a 1 1 z\nq1 Q0 a 1 1 z\nq2 Q0 a 1 1 y\nq9 Q0 a 1 1 y\n"
   loaded = load(rankings, "q1 0 a 1\nq2 0 a 0\nq4 0 a 1\nq4 0 b 1\nq3 0 a 1\n")
   expect loaded.methods.map(method => method.name) == ["y", "z"]
   expect outline(loaded.methods[0].queries) == "q2 0 1"
   expect outline(loaded.methods[1].queries) == "q1 1 1, q3 1 1"
-  expect outline(loaded.judged) == "q1 1 0, q2 0 0, q4 2 0, q3 1 0"
+  expect outline(loaded.answer_queries) == "q1 1 0, q2 0 0, q4 2 0, q3 1 0"
   expect loaded.unjudged_queries == ["q9"]
 }
 
@@ -33,18 +33,18 @@ fn outline(queries: [Query]) -> Text {
 }
 
 test "input that can't be understood is refused" {
-  ranked = "q Q0 a 1 1 m\n"
-  judged = "q 0 a 1\n"
-  expect refusal(ranked + "q a 1", judged)
+  rankings = "q Q0 a 1 1 m\n"
+  answers = "q 0 a 1\n"
+  expect refusal(rankings + "q a 1", answers)
     == "rankings, line 2: expected QUERY Q0 DOCUMENT RANK SCORE METHOD"
-  expect refusal("q Q0 a 1 high m", judged) == "rankings, line 1: the score isn't a number"
-  expect refusal("q Q0 a 1 nan m", judged) == "rankings: m's score for a in q isn't a number"
-  expect refusal("\n", judged) == "rankings: there are no results"
-  expect refusal(ranked, "q a") == "answers, line 1: expected QUERY 0 DOCUMENT GRADE"
-  expect refusal(ranked, "q 0 a yes") == "answers, line 1: the grade isn't a whole number"
-  expect refusal(ranked, judged + "q 0 a 0")
+  expect refusal("q Q0 a 1 high m", answers) == "rankings, line 1: the score isn't a number"
+  expect refusal("q Q0 a 1 nan m", answers) == "rankings: m's score for a in q isn't a number"
+  expect refusal("\n", answers) == "rankings: there are no results"
+  expect refusal(rankings, "q a") == "answers, line 1: expected QUERY 0 DOCUMENT GRADE"
+  expect refusal(rankings, "q 0 a yes") == "answers, line 1: the grade isn't a whole number"
+  expect refusal(rankings, answers + "q 0 a 0")
     == "answers, line 2: the document is marked both right and wrong"
-  expect refusal(ranked, "") == "answers: there are no queries"
+  expect refusal(rankings, "") == "answers: there are no queries"
 }
 
 test "a character that can't be seen is refused, wherever it is in a line" {
@@ -62,15 +62,15 @@ test "a character that can't be seen is refused, wherever it is in a line" {
     ("\u{2028}", "2028"),
   )
 
-  ranked = "q Q0 a 1 1 m"
-  judged = "q 0 a 1"
+  rankings = "q Q0 a 1 1 m"
+  answers = "q 0 a 1"
   problem = "line 2: there's an invisible character, U+{code}"
-  for at in 0..ranked.size {
-    expect refusal("\n{ranked[..at]}{char}{ranked[at..]}", judged) == "rankings, {problem}"
+  for at in 0..rankings.size {
+    expect refusal("\n{rankings[..at]}{char}{rankings[at..]}", answers) == "rankings, {problem}"
   }
 
-  for at in 0..judged.size {
-    expect refusal(ranked, "\n{judged[..at]}{char}{judged[at..]}") == "answers, {problem}"
+  for at in 0..answers.size {
+    expect refusal(rankings, "\n{answers[..at]}{char}{answers[at..]}") == "answers, {problem}"
   }
 }
 

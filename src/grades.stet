@@ -24,7 +24,7 @@ spec fn is_regraded_method(graded: Method, joined: Method) -> Bool {
 
 pub spec fn is_regraded(graded: Experiment, joined: Experiment) -> Bool {
   graded.unjudged_queries == joined.unjudged_queries
-    and are_regraded(graded.judged, joined.judged)
+    and are_regraded(graded.answer_queries, joined.answer_queries)
     and graded.methods.size == joined.methods.size
     and every at, method in graded.methods { is_regraded_method(method, joined.methods[at]) }
 }
@@ -34,7 +34,7 @@ pub fn with_grades(take joined: Experiment, answers: Str) -> Experiment {
   claim if succeeds { is_regraded(result, old joined) }
 
   graded = read_grades(answers)
-  regrade_all(edit joined.judged, graded)
+  regrade_all(edit joined.answer_queries, graded)
   for edit method in joined.methods { regrade_all(edit method.queries, graded) }
   joined
 }

@@ -32,7 +32,7 @@ test "the first line at fault is named, which for a pair is the later one" {
 }
 
 fn all_grades(experiment: Experiment) -> List<(List<Grade>, List<Grade>)> {
-  queries = experiment.judged + experiment.methods.flat_map(method => method.queries)
+  queries = experiment.answer_queries + experiment.methods.flat_map(method => method.queries)
   queries.map(query => (copy query.answer_grades[..], query.hits.map(hit => hit.grade)))
 }
 

@@ -30,7 +30,7 @@ pub fn experiment_of(methods: [PlainMethod]) -> Experiment {
       name: method.name,
       queries: method.queries.filter(query => not query.hits.is_empty()),
     }),
-    judged: methods[0].queries.map(query => Query { ..query, hits: [] }),
+    answer_queries: methods[0].queries.map(query => Query { ..query, hits: [] }),
     unjudged_queries: [],
   }
 }

@@ -82,7 +82,7 @@ pub fn Metric.own_part(self, formula: Formula) -> Formula { formula.within(scope
 pub fn Metric.discounts_for(self, experiment: Experiment) -> Discounts {
   if self is not :ndcg(_) { return Discounts(0) }
   ranked = experiment.methods.map(method => longest(method.queries)).max() else 0
-  Discounts(min(max(ranked, longest(experiment.judged)), @last_rank()))
+  Discounts(min(max(ranked, longest(experiment.answer_queries)), @last_rank()))
 }
 
 fn longest(queries: [Query]) -> Size {

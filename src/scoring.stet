@@ -23,26 +23,28 @@ pub type Scorer {
   metric: Metric,
   conventions: Conventions,
   discounts: Discounts,
-  judged: List<Tally>,
+  answer_tallies: List<Tally>,  // those of `empty_rankings`
 }
 
 pub fn Scorer.new(experiment: Experiment, metric: Metric, conventions: Conventions) -> Scorer {
   discounts = metric.discounts_for(experiment)
   formula = metric.own_part(conventions.formula)
-  judged = tallies_of(empty_rankings(experiment), metric, formula, discounts)
-  Scorer { metric, conventions, discounts, judged }
+  answer_tallies = tallies_of(empty_rankings(experiment), metric, formula, discounts)
+  Scorer { metric, conventions, discounts, answer_tallies }
 }
 
 pub fn Scorer.score(self, method: Method) -> Fraction? {
   rankings = arrange_all(method.queries, @conventions.ties, @conventions.duplicates)
   formula = @metric.own_part(@conventions.formula)
-  ranked = tallies_of(rankings, @metric, formula, @discounts)
-  average(ranked, @judged, @metric, formula, @conventions.empty, @conventions.averaging)
+  ranked_tallies = tallies_of(rankings, @metric, formula, @discounts)
+  average(
+    ranked_tallies, @answer_tallies, @metric, formula, @conventions.empty, @conventions.averaging,
+  )
 }
 
 // One for each query of the answers. They have no results, so any conventions would do.
 pub fn empty_rankings(experiment: Experiment) -> List<Ranking> {
-  arrange_all(experiment.judged, corrected.ties, corrected.duplicates)
+  arrange_all(experiment.answer_queries, corrected.ties, corrected.duplicates)
 }
 
 // The totals of the queries that have correct answers, or of those that don't. So the queries are
@@ -93,11 +95,11 @@ fn RunningTally.add(edit self, metric: Metric, take credit: Credit) {
   @earned.add(take credit.earned)
 }
 
-// `ranked` has the method's own queries, and `judged` has the empty rankings of all of them. Both
-// were tallied with this formula.
+// `ranked_tallies` are of the method's own queries, and `answer_tallies` are of the empty rankings
+// of all of them. Both were tallied with this formula.
 pub fn average(
-  ranked: [Tally],
-  judged: [Tally],
+  ranked_tallies: [Tally],
+  answer_tallies: [Tally],
   metric: Metric,
   formula: Formula,
   empty: Empty,
@@ -107,14 +109,14 @@ pub fn average(
 
   // A query with no results, or no correct answers, earns nothing whether or not it's left out.
   var earned = Fraction.zero()
-  for tally in ranked {
+  for tally in ranked_tallies {
     earned = earned.plus(if is_pooled { tally.earned } else { tally.scores })
   }
 
   // What's possible for a query doesn't depend on its results, except that a retrieved ideal is
   // built from them. Then a query with no results has nothing to add to the pool.
   pools_results = is_pooled and formula.ideal == :retrieved
-  counted = if empty.skips_no_results or pools_results { ranked } else { judged }
+  counted = if empty.skips_no_results or pools_results { ranked_tallies } else { answer_tallies }
   var possible = nat(0)
   for tally in counted {
     if empty.skips_no_answers and not tally.has_answers { continue }
@@ -132,7 +134,8 @@ pub proof fn corrected_scores_ignore_order(
   method: Size,
   metric: Metric,
 ) {
-  require a.judged == b.judged, method < a.methods.size, a.methods.size == b.methods.size
+  require a.answer_queries == b.answer_queries
+  require method < a.methods.size, a.methods.size == b.methods.size
   require every at in 0..a.methods.size {
     is_reordered(a.methods[at].queries, b.methods[at].queries)
   }

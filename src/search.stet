@@ -105,14 +105,15 @@ pub fn try_all(experiment: Experiment, cells: [Cell]) -> List<Trial> {
   trials
 }
 
-// What every method's score for a metric shares. `judged` has the tallies for each formula.
-data Column { discounts: Discounts, judged: List<List<Tally>> }
+// What every method's score for a metric shares. `answer_tallies` are those of `empty_rankings`,
+// under each formula.
+data Column { discounts: Discounts, answer_tallies: List<List<Tally>> }
 
 spec fn Column.is_for(self, experiment: Experiment, metric: Metric, formulas: [Formula]) -> Bool {
   metric.discounts_for(experiment) returns _
     and @discounts == metric.discounts_for(experiment)
     and empty_rankings(experiment) returns _
-    and are_tallies_of(@judged, empty_rankings(experiment), metric, formulas, @discounts)
+    and are_tallies_of(@answer_tallies, empty_rankings(experiment), metric, formulas, @discounts)
 }
 
 spec fn are_columns_for(
@@ -134,8 +135,8 @@ fn columns_for(experiment: Experiment, cells: [Cell], formulas: [Formula]) -> Ma
   for cell in cells {
     if columns.has(cell.metric) { continue }
     discounts = cell.metric.discounts_for(experiment)
-    judged = tallies_by_formula(rankings, cell.metric, formulas, discounts)
-    columns[cell.metric] = Column { discounts, judged }
+    answer_tallies = tallies_by_formula(rankings, cell.metric, formulas, discounts)
+    columns[cell.metric] = Column { discounts, answer_tallies }
   }
 
   columns
@@ -189,7 +190,7 @@ fn try_ordering(
         scores = List.filled_by(cells.size, at => {
           metric = cells[at].metric
           own = metric.own_part(formula)
-          average(tallies[at][k], columns[metric].judged[k], metric, own, empty, averaging)
+          average(tallies[at][k], columns[metric].answer_tallies[k], metric, own, empty, averaging)
         })
 
         trials.push(Trial { conventions, scores })
