@@ -52,9 +52,9 @@ pub data Scope { has_ndcg: Bool, has_map_at_k: Bool }
 // Corrects each choice that's for none of the metrics in this scope.
 pub fn Formula.within(self, scope: Scope) -> Formula {
   Formula {
-    gain: if scope.has_ndcg { @gain } else { :linear },
-    ideal: if scope.has_ndcg { @ideal } else { :judged },
-    divisor: if scope.has_map_at_k { @divisor } else { :all_correct },
+    gain: if scope.has_ndcg { @gain } else { corrected.formula.gain },
+    ideal: if scope.has_ndcg { @ideal } else { corrected.formula.ideal },
+    divisor: if scope.has_map_at_k { @divisor } else { corrected.formula.divisor },
   }
 }
 

@@ -66,6 +66,8 @@ pub fn Explanation.closest(self) -> List<Trial> {
   @trials.filter(trial => trial.misses(@cells).size == fewest)
 }
 
+// `winners` and `wins` take optional scores, since a computed one may be missing. This gives a
+// printed score that type, and its claim says that the published winners go by the printed digits.
 fn published_score(cell: Cell) -> Fraction? {
   claim result is some(value) and gap(cell.printed, value) == 0
 

@@ -32,6 +32,9 @@ spec fn is_faithful(folded: [Row], rows: [Row]) -> Bool {
 pub fn fold(rows: [Row], column_count: Size) -> List<Row> {
   claim is_faithful(result, rows)
 
+  // Any order of the columns would be faithful, but the order decides which rows a user sees. From
+  // the last to the first, rows that must stay apart are divided by their earlier columns, as the
+  // full list is by its first. So the three above become "a x/y" and "b x", not "a/b x" and "a y".
   var folded = copy rows
   for column in reverse 0..column_count { folded = fold_column(folded, column) }
   folded

@@ -8,6 +8,10 @@ import ./fraction { Fraction, Sum, nat }
 import ./metric { Credit, Metric }
 import ./ranking { Ranking, arrange_all, is_reordered }
 
+// What a method's score is, worked out on its own. No command calls this, but the claims and tests
+// measure against it. search.stet shares work between scores, and is proved to give the same ones,
+// so neither may be written in terms of the other.
+//
 // Returns none if the conventions leave nothing to divide by.
 pub fn score(
   experiment: Experiment,
