@@ -150,6 +150,7 @@ pub proof fn corrected_scores_ignore_order(
   }
 
   ranking.reordered_queries_rank_alike(a.methods[method].queries, b.methods[method].queries)
+  prove if metric.discounts_for(a) returns x and metric.discounts_for(b) returns y { x == y }
 }
 
 // A switch changes no metric that it isn't for.
