@@ -3,9 +3,8 @@
 import os
 import pathlib
 import subprocess
-import sys
 
-OLD_MODULE = pathlib.Path(__file__).resolve().parent.parent / "legacy" / "labeval.py"
+from programs import PROGRAM, old_table
 
 
 def write_files(queries, results):
@@ -17,17 +16,16 @@ def write_files(queries, results):
                 rankings.write(f"{query} Q0 d{rank} {1 / rank} {rank} lower\n")
                 rankings.write(f"{query} Q0 D{rank} {1 / rank} {rank} upper\n")
 
-    with open("table", "w") as table:
-        subprocess.run([sys.executable, OLD_MODULE, "rankings", "answers"], check=True, stdout=table)
+    pathlib.Path("table").write_text(old_table("rankings", "answers"))
 
 
-def rescore(*args, stderr=subprocess.PIPE):
-    return subprocess.run([os.environ["PROGRAM"], *args], check=True, stdout=subprocess.PIPE, stderr=stderr, text=True)
+def run_with_stderr(*args, stderr=subprocess.PIPE):
+    return subprocess.run([PROGRAM, *args], check=True, stdout=subprocess.PIPE, stderr=stderr, text=True)
 
 
 def check_large_backward_table_is_traced():
     write_files(queries=500, results=1000)
-    run = rescore("explain", "rankings", "answers", "table")
+    run = run_with_stderr("explain", "rankings", "answers", "table")
     assert ["best-case", "skip-no-results", "keep-all", "pooled"] in [line.split() for line in run.stdout.splitlines()]
     rise = (
         "scores rise down the file in 500 of 500 queries, but a higher score ranks first; "
@@ -45,8 +43,8 @@ def check_lost_warnings_change_nothing():
     reader, broken_pipe = os.pipe()
     os.close(reader)
     for args in [("score", "rankings", "answers"), ("explain", "rankings", "answers", "table")]:
-        usual = rescore(*args)
-        assert usual.stderr and rescore(*args, stderr=broken_pipe).stdout == usual.stdout
+        usual = run_with_stderr(*args)
+        assert usual.stderr and run_with_stderr(*args, stderr=broken_pipe).stdout == usual.stdout
 
 
 check_large_backward_table_is_traced()

@@ -1,17 +1,10 @@
 #!/usr/bin/env python3
 """Runs the built program on an experiment of about a million lines, and on one very large tie."""
 import math
-import os
 import pathlib
 import random
-import subprocess
-import sys
 
-OLD_MODULE = pathlib.Path(__file__).resolve().parent.parent / "legacy" / "labeval.py"
-
-
-def output_of(*command):
-    return subprocess.run(command, check=True, stdout=subprocess.PIPE, text=True).stdout
+from programs import old_table, rescore
 
 
 def write_experiment():
@@ -30,8 +23,8 @@ def write_experiment():
 
 
 def check_old_table_is_traced():
-    pathlib.Path("table").write_text(output_of(sys.executable, OLD_MODULE, "rankings", "answers"))
-    report = output_of(os.environ["PROGRAM"], "explain", "rankings", "answers", "table")
+    pathlib.Path("table").write_text(old_table("rankings", "answers"))
+    report = rescore("explain", "rankings", "answers", "table")
     assert "matched by 1 of 120" in report, report
     assert report.splitlines()[3].split() == ["best-case", "skip-no-results", "keep-all", "pooled"], report
 
@@ -40,10 +33,7 @@ def check_shuffling_changes_nothing():
     lines = pathlib.Path("rankings").read_text().splitlines(keepends=True)
     random.Random(2).shuffle(lines)
     pathlib.Path("shuffled").write_text("".join(lines))
-    before, after = (
-        output_of(os.environ["PROGRAM"], "score", name, "answers", "--places", "40")
-        for name in ["rankings", "shuffled"]
-    )
+    before, after = (rescore("score", name, "answers", "--places", "40") for name in ["rankings", "shuffled"])
     assert before == after, (before, after)
 
 
@@ -52,7 +42,7 @@ def check_large_tie(size=20_000):
     pathlib.Path("tied").write_text("".join(f"q Q0 d{d} 0 1 m\n" for d in range(size)))
     pathlib.Path("one").write_text("q 0 d7 1\n")
     mean = "%.10f" % (math.fsum(1 / rank for rank in range(1, size + 1)) / size)
-    table = output_of(os.environ["PROGRAM"], "score", "tied", "one", "--places", "10")
+    table = rescore("score", "tied", "one", "--places", "10")
     assert table.split()[-2:] == [mean, mean], table
 
 

@@ -2,14 +2,14 @@
 """A table of nDCG@10, MRR@10 and MAP@100 over a million lines is traced in under a minute.
 
 The table comes from the evaluator below, to 20 places, with exponential gains for grades up to 100.
+The minute is processor time, which leaves out Python's join.
 """
 import decimal
-import os
 import pathlib
 import random
-import resource
-import subprocess
 from decimal import Decimal
+
+from timing import by_processor
 
 decimal.getcontext().prec = 60
 DISCOUNTS = [Decimal(2).ln() / Decimal(rank + 1).ln() for rank in range(1, 11)]
@@ -55,18 +55,9 @@ def write_files(queries):
     pathlib.Path("table").write_text("\n".join(rows))
 
 
-def seconds_used():
-    """This is processor time, so a busy machine matters little."""
-    usage = resource.getrusage(resource.RUSAGE_CHILDREN)
-    return usage.ru_utime + usage.ru_stime
-
-
 for queries in [250, 5_000]:
     write_files(queries)
-    before = seconds_used()
-    command = [os.environ["PROGRAM"], "explain", "rankings", "answers", "table"]
-    report = subprocess.run(command, check=True, stdout=subprocess.PIPE, text=True).stdout
-    seconds = seconds_used() - before
+    seconds, report = by_processor("explain", "rankings", "answers", "table")
     print(f"{queries} queries: {seconds:.1f} s")
 
     # No query is empty, so all four conventions for those match.

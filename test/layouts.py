@@ -3,20 +3,14 @@
 
 This runs the old module as the lab did, on files, since opening them is part of how it reads.
 """
-import os
 import pathlib
 import random
-import subprocess
-import sys
 
-PROJECT = pathlib.Path(__file__).resolve().parent.parent
+from programs import PROJECT, old_table, rescore
+
 FILES = ["rankings.txt", "answers.txt", "published.txt"]
 LINE_ENDS = ["\n", "\r\n", "\r", "\r\r\n", "\n\n"]
 GAPS = [" ", "\t", "  \t "]
-
-
-def output_of(*command):
-    return subprocess.run(command, check=True, stdout=subprocess.PIPE, text=True).stdout
 
 
 def laid_out(text, rng):
@@ -31,12 +25,12 @@ def laid_out(text, rng):
 
 
 example = {name: (PROJECT / "example" / name).read_text() for name in FILES}
-report = output_of(os.environ["PROGRAM"], "explain", *(PROJECT / "example" / name for name in FILES))
+report = rescore("explain", *(PROJECT / "example" / name for name in FILES))
 for seed in range(30):
     print("seed", seed, flush=True)
     rng = random.Random(seed)
     for name, text in example.items():
         pathlib.Path(name).write_bytes(laid_out(text, rng).encode())
 
-    assert output_of(sys.executable, PROJECT / "legacy" / "labeval.py", *FILES[:2]) == example["published.txt"]
-    assert output_of(os.environ["PROGRAM"], "explain", *FILES) == report
+    assert old_table(*FILES[:2]) == example["published.txt"]
+    assert rescore("explain", *FILES) == report

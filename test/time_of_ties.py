@@ -2,29 +2,23 @@
 """A query of 100,000 results is quick to score, whatever its ties and correct answers are.
 
 Each is compared with a plain query by processor time, so a slow or busy machine matters little.
+That leaves out Python's join.
 """
 import itertools
 import math
-import os
 import pathlib
-import resource
-import subprocess
+
+from timing import by_processor
 
 RESULTS = 100_000
 MAX_SLOWDOWN = 20
 
 
-def seconds_used():
-    usage = resource.getrusage(resource.RUSAGE_CHILDREN)
-    return usage.ru_utime + usage.ru_stime
-
-
 def seconds_to_score(score_of, correct):
     pathlib.Path("rankings").write_text("".join(f"q Q0 d{d} 0 {score_of(d)} m\n" for d in range(RESULTS)))
     pathlib.Path("answers").write_text("".join(f"q 0 d{d} 1\n" for d in correct))
-    before = seconds_used()
-    subprocess.run([os.environ["PROGRAM"], "score", "rankings", "answers"], check=True, stdout=subprocess.DEVNULL)
-    return seconds_used() - before
+    seconds, _ = by_processor("score", "rankings", "answers")
+    return seconds
 
 
 # The score of the result at each position, and then which positions are correct.

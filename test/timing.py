@@ -1,29 +1,40 @@
-"""Compares how long two runs of the built program take."""
-import os
+"""Times the built program, and compares how long its runs take."""
 import pathlib
-import subprocess
+import resource
 import time
+
+from programs import rescore
 
 MAX_SLOWDOWN = 3
 TRIES = 3
 
 
-def output_of(*args):
-    return subprocess.run([os.environ["PROGRAM"], *args], check=True, stdout=subprocess.PIPE, text=True).stdout
+def by_clock(*args):
+    """Returns the seconds that a run takes, Python's join included, and what it prints."""
+    return measure(time.monotonic, args)
 
 
-def timed(args):
-    """This goes by the clock, since the program's processor time leaves out its Python process."""
-    start = time.monotonic()
-    output = output_of(*args)
-    return time.monotonic() - start, output
+def by_processor(*args):
+    """The same in processor time, which a busy machine hardly changes, but which leaves out Python's join."""
+    return measure(seconds_used, args)
+
+
+def seconds_used():
+    usage = resource.getrusage(resource.RUSAGE_CHILDREN)
+    return usage.ru_utime + usage.ru_stime
+
+
+def measure(read_seconds, args):
+    start = read_seconds()
+    output = rescore(*args)
+    return read_seconds() - start, output
 
 
 def check_about_as_fast(name, args, easy_args):
     """Returns what both runs print. A busy machine can slow just one of them, so there are several tries."""
     for _ in range(TRIES):
-        easy_seconds, easy_output = timed(easy_args)
-        seconds, output = timed(args)
+        easy_seconds, easy_output = by_clock(*easy_args)
+        seconds, output = by_clock(*args)
         print(f"{name}: {seconds:.1f} s against {easy_seconds:.1f} s", flush=True)
         if seconds <= MAX_SLOWDOWN * easy_seconds:
             return output, easy_output
@@ -41,7 +52,7 @@ def check_orders(name, scores, answers, orders):
         "".join(f"{q} Q0 d{d} 0 {score} m\n" for q in scores for d, score in enumerate(scores[q], 1))
     )
     write_answers("easy", sorted(scores, key=lambda q: len(scores[q])), answers)
-    pathlib.Path("table").write_text(output_of("score", "rankings", "easy", "--places", "12"))
+    pathlib.Path("table").write_text(rescore("score", "rankings", "easy", "--places", "12"))
     for order, queries in orders.items():
         write_answers("answers", queries, answers)
         reports = check_about_as_fast(
