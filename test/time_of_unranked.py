@@ -15,14 +15,14 @@ def check_methods(name, runs, metrics):
         pathlib.Path(file).write_text("".join(f"{line} m{at:02}\n" for at in range(count) for line in runs[at]))
 
     switches = ["--places", "12"] + [word for metric in metrics for word in ["-m", metric]]
-    tables = check_about_as_fast(
-        f"score, {name}", ["score", "all", "answers", *switches], ["score", "one", "answers", *switches]
+    [all_table], one_table = check_about_as_fast(
+        {f"score, {name}": ["score", "all", "answers", *switches]}, ["score", "one", "answers", *switches]
     )
-    assert tables[0].startswith(tables[1]), tables
-    pathlib.Path("all-table").write_text(tables[0])
-    pathlib.Path("one-table").write_text(tables[1])
+    assert all_table.startswith(one_table), (all_table, one_table)
+    pathlib.Path("all-table").write_text(all_table)
+    pathlib.Path("one-table").write_text(one_table)
     check_about_as_fast(
-        f"explain, {name}", ["explain", "all", "answers", "all-table"], ["explain", "one", "answers", "one-table"]
+        {f"explain, {name}": ["explain", "all", "answers", "all-table"]}, ["explain", "one", "answers", "one-table"]
     )
 
 
