@@ -1,5 +1,4 @@
 """Times the built program, and compares how long its runs take."""
-import pathlib
 import resource
 import time
 
@@ -30,32 +29,21 @@ def measure(read_seconds, args):
     return read_seconds() - start, output
 
 
-def check_about_as_fast(name, args, easy_args):
-    """Returns what both runs print. A busy machine can slow just one of them, so there are several tries."""
+def check_about_as_fast(runs, easy_args):
+    """Takes each run's arguments by its name, and returns what those runs print and what the easy one does.
+
+    A busy machine can slow just one run, so one that seems too slow gets several tries.
+    """
+    outputs = {}
     for _ in range(TRIES):
         easy_seconds, easy_output = by_clock(*easy_args)
-        seconds, output = by_clock(*args)
-        print(f"{name}: {seconds:.1f} s against {easy_seconds:.1f} s", flush=True)
-        if seconds <= MAX_SLOWDOWN * easy_seconds:
-            return output, easy_output
+        for name in [name for name in runs if name not in outputs]:
+            seconds, output = by_clock(*runs[name])
+            print(f"{name}: {seconds:.1f} s against {easy_seconds:.1f} s", flush=True)
+            if seconds <= MAX_SLOWDOWN * easy_seconds:
+                outputs[name] = output
 
-    raise AssertionError(f"{name} is too slow")
+        if len(outputs) == len(runs):
+            return [outputs[name] for name in runs], easy_output
 
-
-def write_answers(file, queries, answers):
-    pathlib.Path(file).write_text("".join(f"{q} 0 d{d} 1\n" for q in queries for d in answers[q]))
-
-
-def check_orders(name, scores, answers, orders):
-    """Takes each query's scores and correct documents. Each order is compared with shortest first."""
-    pathlib.Path("rankings").write_text(
-        "".join(f"{q} Q0 d{d} 0 {score} m\n" for q in scores for d, score in enumerate(scores[q], 1))
-    )
-    write_answers("easy", sorted(scores, key=lambda q: len(scores[q])), answers)
-    pathlib.Path("table").write_text(rescore("score", "rankings", "easy", "--places", "12"))
-    for order, queries in orders.items():
-        write_answers("answers", queries, answers)
-        reports = check_about_as_fast(
-            f"{name}, {order}", ["explain", "rankings", "answers", "table"], ["explain", "rankings", "easy", "table"]
-        )
-        assert reports[0] == reports[1], reports
+    raise AssertionError(f"too slow: {[name for name in runs if name not in outputs]}")
